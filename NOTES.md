@@ -1,0 +1,13 @@
+# Notes
+
+## Open questions about the spec
+- **What does the report say at the lower evidence limit?** The spec names two findings, "a difference was found" and "more tasting is needed", but it has evidence *limits*. Answers that reach the lower one favor guessing, so the report gives a third finding: no difference of the size that was sought. "More tasting is needed" is for trays that ran out between the limits.
+- **May a comparison stop partway through a run of six?** It does, at the very answer that reaches a limit, since the spec asks for balance only in each *complete* run.
+
+## Rules that must always hold
+1. Every tray has two cups of one tea and one of the other, and each complete run of six trays uses all six serving orders once.
+2. The pouring sheet and the scoring agree on which cup is odd, and no two cups share a code.
+3. The tasting screen never reveals a tea or the running result.
+4. A comparison stops at the first answer that reaches an evidence limit, or at its tray count, and at no other time. Neither changes once it has been prepared.
+5. An answer that the screen has acknowledged is never lost or changed, and it counts once, for the tray that the taster saw.
+6. The report says that a difference was found only if the answers reached the upper limit.
