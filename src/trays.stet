@@ -1,0 +1,101 @@
+// Serving orders, cup codes, and the lineup of trays that a comparison will serve.
+import random { Rng }
+
+pub const cups_per_tray = 3
+pub const trays_per_run = 6
+
+// Up to this many trays, every cup can have a three-digit code of its own.
+const max_short_code_trays = 300
+
+// And up to this many, a four-digit one.
+pub const max_trays = 3000
+
+pub type TrayCount = Int where 1 <= it <= max_trays
+pub type Code = Int where 100 <= it <= 9999
+
+pub type Tea = a | b
+
+// A place on a tray, as the taster sees it.
+pub type Cup = left | middle | right
+
+// Which tea goes in each cup, from left to right.
+pub table Order | teas: [Tea; 3] | odd_cup: Cup {
+  aab           | [:a, :a, :b]   | :right
+  aba           | [:a, :b, :a]   | :middle
+  baa           | [:b, :a, :a]   | :left
+  bba           | [:b, :b, :a]   | :right
+  bab           | [:b, :a, :b]   | :middle
+  abb           | [:a, :b, :b]   | :left
+}
+
+pub fn Order.tea_in(self, cup: Cup) -> Tea { @teas[Int(cup)] }
+
+// The cup that's scored as odd is the only one whose tea is poured just once.
+claim every order: Order {
+  every cup: Cup {
+    (cup == order.odd_cup) == (order.teas.count(tea => tea == order.tea_in(cup)) == 1)
+  }
+}
+
+// The six orders are all different to pour.
+claim every first: Order {
+  every second: Order { (first.teas == second.teas) == (first == second) }
+}
+
+// Each tray has one of `orders`, and three of `codes`.
+pub type Lineup { pub readonly orders: List<Order>, pub readonly codes: List<Code> }
+  claim 1 <= @orders.size <= max_trays and @codes.size == cups_per_tray * @orders.size
+  // Each complete run of six trays uses all six serving orders once.
+  claim every run in 0..@orders.size / 6 { has_each_order_once(@orders[6 * run..6 * run + 6]) }
+  // No two cups share a code.
+  claim @codes.all_distinct(code => code)
+
+fn has_each_order_once(run: [Order]) -> Bool {
+  Order.all.all(order => run.count(served => served == order) == 1)
+}
+
+// Tasters see the codes, so those have a seed of their own, and say nothing about the orders.
+pub fn Lineup.draw(size: TrayCount, order_seed: u64, code_seed: u64) -> Lineup {
+  claim result.size() == size
+
+  Lineup { orders: draw_orders(size, order_seed), codes: draw_codes(size, code_seed) }
+}
+
+fn draw_orders(size: TrayCount, seed: u64) -> List<Order> {
+  claim result.size == size
+  claim every run in 0..size / 6 { has_each_order_once(result[6 * run..6 * run + 6]) }
+
+  var rng = random.new(seed), orders = List<Order>()
+  for _ in 0..size.ceil_div(trays_per_run) { orders.append(draw_run(edit rng)) }
+  orders.truncate(size)
+  orders
+}
+
+fn draw_run(edit rng: Rng) -> List<Order> {
+  claim result.size == 6 and has_each_order_once(result)
+
+  var run: List<Order> = copy Order.all
+  rng.shuffle(edit run)
+  run
+}
+
+fn draw_codes(size: TrayCount, seed: u64) -> List<Code> {
+  claim result.size == cups_per_tray * size and result.all_distinct(code => code)
+
+  lowest = if size <= max_short_code_trays { 100 } else { 1000 }
+  var rng = random.new(seed), codes = List<Code>()
+  for code in lowest..10 * lowest { codes.push(code) }
+  rng.shuffle(edit codes)
+  codes.truncate(cups_per_tray * size)
+  codes
+}
+
+// The number of trays.
+pub fn Lineup.size(self) -> TrayCount { @orders.size }
+
+// `tray` counts from 0.
+pub fn Lineup.code(self, tray: Size, cup: Cup) -> Code {
+  require tray < @orders.size
+
+  @codes[cups_per_tray * tray + Int(cup)]
+}
