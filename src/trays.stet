@@ -99,3 +99,12 @@ pub fn Lineup.code(self, tray: Size, cup: Cup) -> Code {
 
   @codes[cups_per_tray * tray + Int(cup)]
 }
+
+// All that a taster may know about a tray. Its number counts from 1.
+pub data Card { number: Int, codes: [Code; 3] }
+
+pub fn Lineup.card(self, tray: Size) -> Card {
+  require tray < @orders.size
+
+  Card { number: tray + 1, codes: [@code(tray, :left), @code(tray, :middle), @code(tray, :right)] }
+}
