@@ -1,4 +1,5 @@
 // Serving orders, cup codes, and the lineup of trays that a comparison will serve.
+import json { Json }
 import random { Rng }
 
 pub const cups_per_tray = 3
@@ -44,11 +45,15 @@ claim every first: Order {
 
 // Each tray has one of `orders`, and three of `codes`.
 pub type Lineup { pub readonly orders: List<Order>, pub readonly codes: List<Code> }
-  claim 1 <= @orders.size <= max_trays and @codes.size == cups_per_tray * @orders.size
-  // Each complete run of six trays uses all six serving orders once.
-  claim every run in 0..@orders.size / 6 { has_each_order_once(@orders[6 * run..6 * run + 6]) }
-  // No two cups share a code.
-  claim @codes.all_distinct(code => code)
+  claim 1 <= @orders.size <= max_trays and @codes.size == cups_per_tray * @orders.size,
+    "must have 1 to 3,000 trays, with three codes for each"
+  claim every run in 0..@orders.size / 6 { has_each_order_once(@orders[6 * run..6 * run + 6]) },
+    "a run of six trays doesn't use all six serving orders"
+  // allow(slow-guard): the first claim allows at most 9,000 codes.
+  claim every at in 0..@codes.size { not @codes[..at].has(@codes[at]) }, "two cups share a code"
+
+// A lineup that's read from a file is tested against its claims.
+pub Lineup is Json
 
 fn has_each_order_once(run: [Order]) -> Bool {
   Order.all.all(order => run.count(served => served == order) == 1)

@@ -1,0 +1,57 @@
+// The file that holds a comparison. It has the plan and the answers, and the rest is worked out
+// again each time it's read.
+import io
+import json { Json }
+import ./comparison { Comparison, Plan }
+import ./trays { Card, Cup }
+
+data Saved { plan: Plan, answers: List<Cup> }
+Saved is Json { is_saved = true }
+
+pub type Damage = unreadable(json.Error) | answers_after_the_end
+
+pub Damage is Shown {
+  fn text(self) -> LogLine {
+    match self {
+      :unreadable(reason) => "that file doesn't hold a valid comparison: {reason}"
+      :answers_after_the_end => "that file has answers after the comparison's end"
+    }
+  }
+}
+
+fn encode(comparison: Comparison) -> List<u8> {
+  concat([json.encode(Saved { plan: comparison.plan, answers: comparison.answers }), "\n"])
+}
+
+fn decode(contents: [u8]) -> Comparison {
+  saved = json.decode_saved<Saved>(contents) catch e { fail Damage.unreadable(e) }
+  var comparison = Comparison.new(saved.plan)
+  for cup in saved.answers {
+    card = comparison.next_card() else fail Damage.answers_after_the_end
+    if not comparison.answer(card, cup) { panic("the waiting tray always takes an answer") }
+  }
+
+  comparison
+}
+
+// Fails if the file exists, since its trays may have been poured or tasted.
+pub fn create(path: Path, plan: Plan) { io.save_new(path, encode(Comparison.new(plan))) }
+
+pub fn load(path: Path) -> Comparison { decode(io.read(path)) }
+
+// What became of an answer, and the tray that's waiting now, if any.
+pub data Receipt { was_counted: Bool, next: Card? }
+
+// Adds an answer to what the file holds now, so that two screens can't undo each other's work. The
+// answer is on the disk when this returns.
+pub fn record(path: Path, tasted: Card, cup: Cup) -> Receipt {
+  var receipt: Receipt? = none
+  io.update(path, contents => {
+    var comparison = decode(contents else fail io.error(path, :missing))
+    was_counted = comparison.answer(tasted, cup)
+    receipt = Receipt { was_counted, next: comparison.next_card() }
+    encode(comparison)
+  })
+
+  receipt else panic("an update that succeeds has read the file")
+}

@@ -1,0 +1,71 @@
+import system { FakeDisk }
+import tasks
+import ./samples { prepared, tasted }
+
+with Fs, Disk, FileInfo, FileControl = FakeDisk.new()
+
+const two_trays = """
+  \{"plan":\{"tea_a":"Rack","tea_b":"Solar","limits":\{"alpha":5.0,"beta":10.0,"noticing":30.0},
+  "lineup":\{"orders":["aab","bab"],"codes":[101,102,103,104,105,106]}},"answers":["right"]}
+  """
+
+test "a comparison reads back as it was saved" (seed: u64, cups: List<Cup>) {
+  var comparison = prepared(20, seed)
+  for cup in cups {
+    _ = comparison.answer(comparison.next_card() else break, cup)
+  }
+
+  expect decode(encode(comparison)) == comparison
+}
+
+test "a file is read, and its answers are scored again" {
+  comparison = decode(two_trays)
+  expect comparison.evidence.right == 1
+  expect comparison.next_card() == Card { number: 2, codes: [104, 105, 106] }
+}
+
+test "a file that breaks a rule is refused" {
+  (good, bad) = each(
+    ("106", "101"),
+    (",106", ""),
+    ("106", "6"),
+    ("5.0", "0"),
+    ("Rack", " "),
+    (`"right"`, `"right","left","left"`),
+    (`"answers"`, `"comment":1,"answers"`),
+  )
+  expect decode(two_trays.replace(good, bad)) fails _
+}
+
+test "a file with an unbalanced run is refused" {
+  contents = encode(prepared(6)).replace(`"aab"`, `"bba"`)
+  expect decode(contents) fails Damage.unreadable(_)
+}
+
+test "a file with an answer past an evidence limit is refused" {
+  ended = tasted(prepared(60), "+++++++")
+  contents = json.encode(Saved { plan: ended.plan, answers: ended.answers + [:left] })
+  expect decode(contents) fails Damage.answers_after_the_end
+}
+
+test "a file is never replaced by a new comparison" {
+  create("tea.json", prepared(6).plan)
+  expect create("tea.json", prepared(12).plan) fails io.Error { reason: :exists, .. }
+  expect load("tea.json") == prepared(6)
+}
+
+test "when three screens answer a tray at once, just one counts" {
+  plan = prepared(6).plan
+  create("tea.json", plan)
+  receipts = tasks.map(Cup.all, cup => record("tea.json", plan.lineup.card(0), cup))
+  expect receipts.all(receipt => receipt.next == plan.lineup.card(1))
+
+  counted = Cup.all.filter(cup => receipts[Int(cup)].was_counted)
+  expect counted.size == 1 and load("tea.json").answers == counted
+}
+
+test "an answer doesn't bring back a file that has gone" {
+  card = prepared(6).plan.lineup.card(0)
+  expect record("tea.json", card, :left) fails io.Error { reason: :missing, .. }
+  expect not io.exists("tea.json")
+}
