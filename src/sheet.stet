@@ -1,0 +1,45 @@
+// The pouring sheet, for whoever fills the cups. It never shows an answer.
+import ./comparison { Plan }
+import ./trays { Cup, Lineup, Tea, trays_per_run }
+
+// The teas and the settings that were fixed in advance.
+pub fn plan_summary(plan: Plan) -> Text {
+  """
+    Tea A: {plan.tea_a}
+    Tea B: {plan.tea_b}
+    Seeking a difference that {plan.limits.noticing}% of tasters would notice, in at most {plan.lineup.size().with_noun("tray", "trays")}.
+    Limits set for risks of {plan.limits.alpha}% (a false difference) and {plan.limits.beta}% (a missed one).
+
+    """
+}
+
+pub fn pouring_sheet(plan: Plan) -> Text {
+  var sheet = """
+    POURING SHEET: keep this away from the tasters
+
+    {plan_summary(plan)}
+    Label each cup with its code alone, and serve the trays in this order.
+    If every tray is needed, that's {cups_of(plan.lineup, :a)} of tea A and {cups_of(plan.lineup, :b)} of tea B.
+
+    """
+  for tray in 0..plan.lineup.size() {
+    if tray % trays_per_run == 0 { sheet.add("\nTray    Left  Middle   Right\n") }
+    sheet.add(tray_line(plan.lineup, tray))
+  }
+
+  sheet
+}
+
+fn cups_of(lineup: Lineup, tea: Tea) -> Text {
+  lineup.orders.sum(order => order.teas.count(poured => poured == tea)).with_noun("cup", "cups")
+}
+
+fn tray_line(lineup: Lineup, tray: Size) -> Text {
+  var line = "{tray + 1}".pad_start(4)
+  for cup in Cup.all {
+    tea = lineup.orders[tray].tea_in(cup)
+    line.add("{lineup.code(tray, cup)} {tea.name.upper_ascii()}".pad_start(8))
+  }
+
+  line + "\n"
+}
