@@ -1,0 +1,54 @@
+// What the tasting screen knows. It's given cards and nothing else of a comparison, so it has no
+// tea or score to give away.
+import ./trays { Card, Cup }
+
+// The next tray waits until the cup keys have been left alone this long, so that a key that's held
+// or pressed twice can't answer a tray that nobody has tasted. It's longer than a keyboard's usual
+// delay before it repeats.
+pub const quiet_time = 1s
+
+// What became of an answer. `next` is the tray that's waiting now, or none if the tasting is over.
+pub type Outcome = counted(next: Card?) | already_answered(next: Card?) | not_saved(reason: Text)
+
+pub type Stage = tasting(Card) | between_trays(next: Card, last_key: MonotonicTime) | over
+
+pub type Booth { pub readonly stage: Stage, pub readonly warning: Text = "" }
+
+pub fn Booth.new(waiting: Card?) -> Booth {
+  Booth { stage: if waiting is some(card) { :tasting(card) } else { :over } }
+}
+
+// Handles a cup's key. `submit` records an answer.
+pub fn Booth.key_cup(edit self, cup: Cup, submit: fn(Card, Cup) -> Outcome) {
+  match @stage {
+    :tasting(card) => @receive(submit(card, cup))
+    :between_trays(next, _) => @move_on(next)
+    :over => {}
+  }
+}
+
+fn Booth.receive(edit self, outcome: Outcome) {
+  match outcome {
+    :counted(next) => {
+      @warning = ""
+      @move_on(next)
+    }
+    :already_answered(next) => {
+      @warning = "The last tray had been answered already, so that key wasn't counted."
+      @move_on(next)
+    }
+    :not_saved(reason) => @warning = "Not saved: {reason}. Fetch the organizer, then key it again."
+  }
+}
+
+// The time is read here, after the save, so that a slow disk can't use up the quiet time.
+fn Booth.move_on(edit self, next: Card?) {
+  @stage = if next is some(card) { :between_trays(card, Clock.monotonic()) } else { :over }
+}
+
+// Brings up the next tray, if the keys have been quiet for long enough.
+pub fn Booth.tick(edit self) {
+  if @stage is :between_trays(next, last_key) and Clock.monotonic() - last_key >= quiet_time {
+    @stage = :tasting(next)
+  }
+}

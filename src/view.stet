@@ -1,0 +1,104 @@
+// The tasting screen and its keys.
+import extra/term_ui as ui
+import extra/tui { Style }
+import ./booth { Booth, Outcome }
+import ./trays { Card, Code, Cup }
+
+const tick = 100ms
+
+const strong = Style { bold: true }
+const faint = Style { dim: true }
+
+// The drawn cups need this much room. With less, each is a line of text.
+const min_columns = 48
+const min_rows = 18
+
+// The keys are letters, so that someone who types a cup's code doesn't choose another cup.
+table key_for(cup: Cup) -> Char {
+  :left   => 'L'
+  :middle => 'M'
+  :right  => 'R'
+}
+
+// `submit` records an answer, and is the screen's only way to the comparison.
+pub fn show(edit booth: Booth, submit: fn(Card, Cup) -> Outcome) uses ui.View, Clock.monotonic {
+  ui.with_size((columns, rows) => {
+    is_roomy = columns >= min_columns and rows >= min_rows
+    ui.column(height: :fill, () => page(booth, is_roomy))
+  })
+
+  for cup in Cup.all {
+    key = key_for(cup)
+    if ui.is_pressed(:char(key)) or ui.is_pressed(:char(key.lower_ascii())) {
+      booth.key_cup(cup, submit)
+    }
+  }
+
+  if booth.stage is :between_trays(_, _) and ui.every("quiet", tick) { booth.tick() }
+  if ui.is_pressed(:char('q')) or ui.is_pressed(:char('Q')) { ui.quit() }
+}
+
+fn page(booth: Booth, is_roomy: Bool) {
+  if is_roomy {
+    ui.label("Find the Odd Cup", style: Style { reverse: true }, align: :center)
+  }
+
+  ui.spacer()
+  match booth.stage {
+    :tasting(card) => tray(card, is_roomy)
+    :between_trays(_, _) => thanks("The next tray is coming up.")
+    :over => thanks("This tasting is over. Please tell the organizer.")
+  }
+
+  ui.spacer()
+  if not booth.warning.is_empty() {
+    ui.text(booth.warning, style: Style { color: :red, bold: true }, align: :center)
+  }
+
+  ui.label("Q closes this screen", style: faint, align: :center)
+}
+
+fn thanks(message: Str) {
+  ui.label("Thank you.", style: Style { color: :green, bold: true }, align: :center)
+  ui.text(message, align: :center)
+}
+
+fn tray(card: Card, is_roomy: Bool) {
+  ui.column(gap: Int(is_roomy), () => {
+    ui.label("Tray {card.number}", style: strong, align: :center)
+    if is_roomy {
+      ui.text("Check the codes, and taste from left to right.\nTwo cups are alike.", align: :center)
+      drawn_cups(card)
+    } else {
+      for cup in Cup.all {
+        ui.label("{key_for(cup)}: cup {card.codes[Int(cup)]}", align: :center)
+      }
+    }
+
+    ui.text("Which is odd? Press L, M or R. Guess if unsure.", align: :center)
+  })
+}
+
+fn drawn_cups(card: Card) {
+  ui.row(gap: 2, () => {
+    ui.spacer()
+    for cup in Cup.all { drawn_cup(cup, card.codes[Int(cup)]) }
+    ui.spacer()
+  })
+}
+
+// Every cup is drawn alike, so that none draws the eye.
+fn drawn_cup(cup: Cup, code: Code) {
+  china = Style { color: :cyan }
+  ui.canvas(width: :fixed(13), height: :fixed(8), (edit frame) => {
+    frame.put(0, 0, "     ( (     ", faint)
+    frame.put(0, 1, "      ) )    ", faint)
+    frame.put(0, 2, "  ┌───────┐  ", china)
+    frame.put(0, 3, "  │       ├─╮", china)
+    frame.put(0, 4, "  │       ├─╯", china)
+    frame.put(0, 5, "  ╰───────╯  ", china)
+    frame.put(0, 6, " ╰─────────╯ ", china)
+    frame.put(5, 3, "{code}", strong)
+    frame.put(5, 7, " {key_for(cup)} ", Style { reverse: true, bold: true })
+  })
+}

@@ -1,0 +1,84 @@
+// A Session runs the view with no terminal.
+import tasks
+
+const first = Card { number: 1, codes: [472, 815, 203] }
+const second = Card { number: 2, codes: [650, 118, 934] }
+
+// A screen whose every answer has the same outcome.
+type Rig { booth: Booth, session: ui.Session, outcome: Outcome, submitted: List<(Int, Cup)> = [] }
+
+fn rig(outcome: Outcome, size: (Int, Int) = (80, 24)) -> Rig {
+  Rig { booth: Booth.new(first), session: ui.Session.new(size), outcome }
+}
+
+// Waits, types the keys, and returns the text on the screen.
+fn Rig.press(edit self, keys: Str, after: Duration = 0s) -> Text {
+  _ = tasks.sleep(after)
+  Rig { booth, session, outcome, submitted } = edit self
+  session.advance(after)
+  session.send_keys(keys)
+  frame = session.render((edit provider) => with ui.View = edit provider {
+    show(edit booth, (card, cup) => {
+      submitted.push((card.number, cup))
+      outcome
+    })
+  })
+
+  frame.text()
+}
+
+test "the screen shows the tray's codes in order, however little room it has" {
+  var screen = rig(:counted(second), each((80, 24), (48, 18), (47, 18), (30, 8)))
+  words = screen.press("").words().list()
+  expect words.filter(word => word.to_int() is not none) == ["1", "472", "815", "203"]
+}
+
+test "one key answers, and the next tray comes up" {
+  (key, cup) = each(("l", Cup.left), ("m", Cup.middle), ("r", Cup.right), ("L", Cup.left))
+  var screen = rig(:counted(second))
+  expect screen.press(key).contains("Thank you") and screen.submitted == [(1, cup)]
+  expect screen.press("", after: 1s).contains("650")
+}
+
+test "typing a code, or any other key, doesn't answer" {
+  var screen = rig(:counted(second))
+  expect screen.press("1234567890 abc\r\t\x1b[C\x1b[200~lmr\x1b[201~").contains("Tray 1")
+  expect screen.submitted.is_empty()
+}
+
+test "a key that's held or pressed twice answers one tray" {
+  var screen = rig(:counted(second))
+  _ = screen.press("ll")
+  for _ in 0..10 { expect not screen.press("l", after: 700ms).contains("Tray") }
+  expect screen.press("", after: 1s).contains("Tray 2") and screen.submitted == [(1, :left)]
+}
+
+test "an answer that isn't saved keeps its tray, and can be keyed again" {
+  var screen = rig(:not_saved("the disk is full"))
+  refused = screen.press("m")
+  expect refused.contains("Tray 1") and refused.contains("Not saved: the disk is full")
+  expect not refused.contains("Thank you")
+
+  screen.outcome = :counted(second)
+  expect not screen.press("m").contains("Not saved")
+  expect screen.submitted == [(1, :middle), (1, :middle)]
+}
+
+test "a taster is told if the tray had been answered already" {
+  var screen = rig(:already_answered(second))
+  expect screen.press("r").contains("wasn't counted")
+  expect screen.press("", after: 1s).contains("wasn't counted")
+}
+
+test "once it's over, only Q does anything" {
+  var screen = rig(:counted(none))
+  _ = screen.press("r")
+  expect screen.press("lmr", after: 5s).contains("over") and screen.submitted.size == 1
+  _ = screen.press("q")
+  expect screen.session.has_quit()
+}
+
+test "a screen of any size can be drawn" (columns: u8, rows: u8) {
+  var screen = rig(:not_saved("the disk is full"), (Int(columns), Int(rows)))
+  _ = screen.press("l")
+}
