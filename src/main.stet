@@ -3,16 +3,22 @@
 // Runs a blind triangle test of two teas. Each comparison is kept in a file of its own.
 import cli
 import io
+import screen_io { ScreenIo }
+import terminal
+import extra/term_ui as ui
+import ./booth { Booth, Outcome }
 import ./comparison { Plan, TeaName }
 import ./evidence { Limits, Risk, Share }
 import ./sheet
 import ./store
-import ./trays { Lineup, TrayCount }
+import ./trays { Card, Cup, Lineup, TrayCount }
+import ./view
 
 // Find the Odd Cup runs a blind tasting of two teas.
 type Command =
   | new(file: cli.File, Setup)  // prepare the trays, and fix the limits
   | sheet(file: cli.File)       // print the pouring sheet
+  | taste(file: cli.File)       // open the tasting screen, at the tray that's next
 
 data Setup {
   tea_a: TeaName = "Usual drying",  // one tea's name
@@ -33,6 +39,9 @@ Setup is cli.Cli {
   beta as "--beta PERCENT"
 }
 
+// How long the program has to finish after a signal such as SIGTERM.
+const time_to_stop = 5s
+
 fn fresh_seed() -> u64 { Random.bytes(8).load_le64(0) }
 
 // This doesn't print the pouring sheet, which could stay in the terminal that tasters will use.
@@ -50,15 +59,49 @@ fn prepare(path: Path, setup: Setup) {
   )
 }
 
-fn run(command: Command) {
+fn submit(path: Path, tasted: Card, cup: Cup) -> Outcome {
+  receipt = store.record(path, tasted, cup) catch e {
+    return :not_saved(match e {
+      io.Error(problem) => "{problem.reason}"
+      // The details could quote a tea or a serving order.
+      store.Damage(_) => "the comparison's file is damaged"
+    })
+  }
+
+  if receipt.was_counted { :counted(receipt.next) } else { :already_answered(receipt.next) }
+}
+
+// Each answer is saved as it's keyed, so there's nothing to save when the screen closes.
+fn taste(path: Path) -> u8 {
+  var state = Booth.new(store.load(path).next_card())
+  options = ui.Options { uses_mouse: false }
+  (ending, received) = terminal.full_screen(time_to_stop, screen => with ScreenIo = screen.io() {
+    ui.run(edit state, options, (edit draft, edit provider) => with ui.View = edit provider {
+      view.show(edit draft, (card, cup) => submit(path, card, cup))
+    })
+  }) catch e {
+    return io.report(1, "oddcup: can't use the terminal: {e}")
+  }
+
+  // If a signal stopped the program, it exits by that signal once main has returned.
+  if received is some(signal) { Signals.exit_with_signal(signal) }
+  match ending {
+    :quit => 0
+    :interrupted => 130  // as a shell reports Ctrl-C
+  }
+}
+
+fn run(command: Command) -> u8 {
   match command {
     :new(file, setup) => prepare(file.path(), setup)
     :sheet(file) => io.write_stdout(sheet.pouring_sheet(store.load(file.path()).plan))
+    :taste(file) => return taste(file.path())
   }
+
+  0
 }
 
 fn main() -> u8 {
   command = cli.read<Command>("oddcup") catch e { return cli.report(e) }
-  run(command) catch e { return io.report(1, "oddcup: {e}") }
-  0
+  run(command) catch e { io.report(1, "oddcup: {e}") }
 }

@@ -1,5 +1,9 @@
 // These tests run the real main on a simulated machine.
-import server/scenarios { CommandResult, read_file, run_command, write_file }
+import extra/tui
+import server/scenarios {
+  CommandResult, HostProcess, becomes_true, power_loss, read_file, run_command, set_disk_fault,
+  start_command, wait, write_file,
+}
 
 fn on_a_machine(scene: fn()) { scenarios.run(main, autostart: false, scene) }
 
@@ -10,6 +14,51 @@ fn sheet_rows(file: Str) -> List<List<Text>> {
   printed.stdout.lines()
     .map(line => line.words().map(word => Text(word)))
     .filter(words => words.size == 7 and words[0].to_int() is not none)
+}
+
+fn screen_of(app: HostProcess) -> Text {
+  var pane = tui.Pane.new(80, 24, 0)
+  _ = pane.push(app.terminal_output().bytes)
+  pane.frame(0).text()
+}
+
+// Types the keys, and waits for the screen to show the text.
+fn press(app: HostProcess, keys: Str, expected: Str) {
+  app.type_text(keys)
+  expect becomes_true(5s, () => screen_of(app).contains(expected))
+}
+
+fn open_screen(file: Str, expected: Str) -> HostProcess {
+  app = start_command("taste {file}", has_terminal: true)
+  press(app, "", expected)
+  app
+}
+
+// Tastes a tray for each mark, going by the printed sheet: rightly for a +, and wrongly for a -.
+// Returns each screen that was shown.
+fn taste_from_sheet(file: Str, marks: Str) -> List<Text> {
+  rows = sheet_rows(file)
+  app = open_screen(file, "Tray 1")
+  var screens = List<Text>()
+  for tray, mark in marks.bytes {
+    row = rows[tray]
+    press(app, "", "Tray {row[0]}")
+    screens.push(screen_of(app))
+    numbers = screen_of(app).words().filter(word => word.to_int() is not none).join(" ")
+    expect numbers == "{row[0]} {row[1]} {row[3]} {row[5]}"
+
+    odd = if row[2] == row[4] { 2 } else if row[2] == row[6] { 1 } else { 0 }
+    press(app, ["l", "m", "r"][if mark == '+' { odd } else { (odd + 1) % 3 }], "Thank you")
+    screens.push(screen_of(app))
+  }
+
+  app.type_text("q")
+  expect app.wait_for_exit(5s) == 0
+  screens
+}
+
+fn expect_answers(file: Str, answers: Str) {
+  expect read_file(file) is some(saved) and saved.contains(`"answers":` + answers)
 }
 
 test "new fixes the settings, and each run on the sheet has all six orders" with scenarios {
@@ -58,5 +107,92 @@ test "a missing or damaged file is reported, and left alone" with scenarios {
     refused = run_command("sheet t")
     expect refused.exit_code == 1 and refused.stderr.contains("doesn't hold a valid comparison")
     expect read_file("t") == "shopping list"
+  })
+}
+
+test "the screens are the same whatever the teas, the answers and the finding" with scenarios {
+  on_a_machine(() => {
+    expect run_command("new t --trays 7 --tea-a Rack --tea-b Solar").exit_code == 0
+    fresh = read_file("t") else panic("it was just made")
+    write_file("u", fresh.replace("Rack", "Oven"))
+
+    // These are the same codes, with two of the serving orders exchanged.
+    write_file("v", fresh.replace(`"aab"`, "?").replace(`"bab"`, `"aab"`).replace("?", `"bab"`))
+
+    screens = taste_from_sheet("t", "+++++++")
+    expect screens[13].contains("over")
+    expect taste_from_sheet("u", "-------") == screens
+    expect taste_from_sheet("v", "+-+-+-+") == screens
+    expect screen_of(open_screen("t", "over")) == screens[13]
+  })
+}
+
+test "an answer that was thanked for outlasts a power cut" with scenarios {
+  on_a_machine(() => {
+    expect run_command("new t").exit_code == 0
+    press(open_screen("t", "Tray 1"), "m", "Thank you")
+    power_loss()
+    press(open_screen("t", "Tray 2"), "r", "Tray 3")
+    expect_answers("t", `["middle","right"]`)
+  })
+}
+
+test "two screens can't both answer a tray" with scenarios {
+  on_a_machine(() => {
+    expect run_command("new t").exit_code == 0
+    screens = [open_screen("t", "Tray 1"), open_screen("t", "Tray 1")]
+    for app in screens { app.type_text("l") }
+    for app in screens { press(app, "", "Tray 2") }
+    expect screens.count(app => screen_of(app).contains("wasn't counted")) == 1
+    expect_answers("t", `["left"]`)
+  })
+}
+
+test "with a full disk the tray stays, until its answer can be saved" with scenarios {
+  on_a_machine(() => {
+    expect run_command("new t").exit_code == 0
+    app = open_screen("t", "Tray 1")
+    set_disk_fault(:full)
+    press(app, "l", "Not saved")
+    expect screen_of(app).contains("Tray 1")
+    set_disk_fault(:ok)
+    press(app, "r", "Tray 2")
+    expect_answers("t", `["right"]`)
+  })
+}
+
+test "a second press during a slow save doesn't answer the next tray" with scenarios {
+  on_a_machine(() => {
+    expect run_command("new t").exit_code == 0
+    app = open_screen("t", "Tray 1")
+    set_disk_fault(:slow(2s))
+    app.type_text("l")
+    wait(1500ms)
+    app.type_text("l")
+    wait(2m)
+    set_disk_fault(:ok)
+    expect_answers("t", `["left"]`)
+  })
+}
+
+test "the screen doesn't quote a file that's damaged during the tasting" with scenarios {
+  on_a_machine(() => {
+    expect run_command("new t").exit_code == 0
+    app = open_screen("t", "Tray 1")
+    write_file("t", `{"Solar":1}`)
+    press(app, "l", "file is damaged")
+    expect not app.terminal_output().contains("Solar") and read_file("t") == `{"Solar":1}`
+  })
+}
+
+test "Ctrl-C isn't a success, and nor is having no terminal" with scenarios {
+  on_a_machine(() => {
+    expect run_command("new t").exit_code == 0
+    app = open_screen("t", "Tray 1")
+    app.type_text("\x03")
+    expect app.wait_for_exit(5s) == 130
+
+    piped = run_command("taste t")
+    expect piped.exit_code == 1 and piped.stderr.contains("can't use the terminal")
   })
 }
