@@ -90,6 +90,15 @@ pub fn Evidence.limit_reached(self) -> Limit? {
   none
 }
 
+// The ratio and its limits as floats, which are only for showing.
+pub fn Evidence.ratio(self) -> F64 {
+  @numerator.divide_to_float(@denominator)
+    else panic("a comparison stops long before this overflows")
+}
+
+pub fn Limits.upper_ratio(self) -> F64 { F64(whole - @beta.units) / F64(@alpha.units) }
+pub fn Limits.lower_ratio(self) -> F64 { F64(@beta.units) / F64(whole - @alpha.units) }
+
 // Returns the sign of the ratio minus `top` / `bottom`.
 fn Evidence.compare(self, top: Int, bottom: Int) -> Int {
   @numerator.mul_int(bottom).compare(@denominator.mul_int(top))

@@ -9,6 +9,7 @@ import extra/term_ui as ui
 import ./booth { Booth, Outcome }
 import ./comparison { Plan, TeaName }
 import ./evidence { Limits, Risk, Share }
+import ./report
 import ./sheet
 import ./store
 import ./trays { Card, Cup, Lineup, TrayCount }
@@ -19,6 +20,7 @@ type Command =
   | new(file: cli.File, Setup)  // prepare the trays, and fix the limits
   | sheet(file: cli.File)       // print the pouring sheet
   | taste(file: cli.File)       // open the tasting screen, at the tray that's next
+  | report(file: cli.File)      // print the finding, once the comparison has ended
 
 data Setup {
   tea_a: TeaName = "Usual drying",  // one tea's name
@@ -96,6 +98,7 @@ fn run(command: Command) -> u8 {
     :new(file, setup) => prepare(file.path(), setup)
     :sheet(file) => io.write_stdout(sheet.pouring_sheet(store.load(file.path()).plan))
     :taste(file) => return taste(file.path())
+    :report(file) => io.write_stdout(report.report(store.load(file.path())))
   }
 
   0

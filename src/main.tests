@@ -196,3 +196,18 @@ test "Ctrl-C isn't a success, and nor is having no terminal" with scenarios {
     expect piped.exit_code == 1 and piped.stderr.contains("can't use the terminal")
   })
 }
+
+test "the report follows what was tasted from the sheet" with scenarios {
+  (marks, headline) = each(
+    ("+++++++", "A difference was found."),
+    ("-------", "No difference was found."),
+    ("+-+-+-+", "More tasting is needed."),
+    ("+++", "More tasting is needed: this comparison is still open."),
+  )
+  on_a_machine(() => {
+    expect run_command("new t --trays 7").exit_code == 0
+    _ = taste_from_sheet("t", marks)
+    printed = run_command("report t")
+    expect printed.exit_code == 0 and printed.stdout.lines()[0] == headline
+  })
+}
