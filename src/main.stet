@@ -9,6 +9,7 @@ import extra/term_ui as ui
 import ./booth { Booth, Outcome }
 import ./comparison { Plan, TeaName }
 import ./evidence { Limits, Risk, Share }
+import ./outlook
 import ./report
 import ./sheet
 import ./store
@@ -56,9 +57,12 @@ fn prepare(path: Path, setup: Setup) {
   }
 
   store.create(path, plan)
-  io.write_stdout(
-    "{sheet.plan_summary(plan)}\nThe trays are ready. Next, print the pouring sheet.\n"
-  )
+  io.write_stdout("""
+    {sheet.plan_summary(plan)}
+    {outlook.outlook_table(plan.limits, setup.trays)}
+    The trays are ready. Next, print the pouring sheet.
+
+    """)
 }
 
 fn submit(path: Path, tasted: Card, cup: Cup) -> Outcome {

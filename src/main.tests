@@ -65,6 +65,7 @@ test "new fixes the settings, and each run on the sheet has all six orders" with
   on_a_machine(() => {
     made = run_command("new t --tea-a Rack --tea-b Solar --trays 14 --alpha 0.1 --noticing 45")
     expect made.exit_code == 0 and not made.stdout.contains("Middle")
+    expect made.stdout.contains("If 45.0% notice")
     for part in ["Tea A: Rack", "Tea B: Solar", "45.0% of", "14 trays", "0.1% (a false"] {
       expect made.stdout.contains(part) and run_command("sheet t").stdout.contains(part)
     }
