@@ -19,6 +19,7 @@ pub fn pouring_sheet(plan: Plan) -> Text {
 
     {plan_summary(plan)}
     Label each cup with its code alone, and serve the trays in this order.
+    Left and right are as the taster sees them.
     If every tray is needed, that's {cups_of(plan.lineup, :a)} of tea A and {cups_of(plan.lineup, :b)} of tea B.
 
     """

@@ -12,6 +12,7 @@ test "a sheet gives each cup's code and tea" {
     Limits set for risks of 5.0% (a false difference) and 10.0% (a missed one).
 
     Label each cup with its code alone, and serve the trays in this order.
+    Left and right are as the taster sees them.
     If every tray is needed, that's 4 cups of tea A and 2 cups of tea B.
 
     Tray    Left  Middle   Right

@@ -9,9 +9,9 @@ const tick = 100ms
 const strong = Style { bold: true }
 const faint = Style { dim: true }
 
-// The drawn cups need this much room. With less, each is a line of text.
+// The drawn cups need this much room, with a warning below them. With less, each is a line of text.
 const min_columns = 48
-const min_rows = 18
+const min_rows = 20
 
 // The keys are letters, so that someone who types a cup's code doesn't choose another cup.
 table key_for(cup: Cup) -> Char {

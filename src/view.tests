@@ -28,7 +28,7 @@ fn Rig.press(edit self, keys: Str, after: Duration = 0s) -> Text {
 }
 
 test "the screen shows the tray's codes in order, however little room it has" {
-  var screen = rig(:counted(second), each((80, 24), (48, 18), (47, 18), (30, 8)))
+  var screen = rig(:counted(second), each((80, 24), (48, 20), (48, 18), (47, 18), (30, 8)))
   words = screen.press("").words().list()
   expect words.filter(word => word.to_int() is not none) == ["1", "472", "815", "203"]
 }
@@ -62,6 +62,11 @@ test "an answer that isn't saved keeps its tray, and can be keyed again" {
   screen.outcome = :counted(second)
   expect not screen.press("m").contains("Not saved")
   expect screen.submitted == [(1, :middle), (1, :middle)]
+}
+
+test "a warning is shown whole on a small screen" {
+  var screen = rig(:not_saved("no such file or folder"), (48, each(10..24)))
+  expect screen.press("m").words().list().join(" ").contains("then key it again.")
 }
 
 test "a taster is told if the tray had been answered already" {
