@@ -11,3 +11,15 @@
 4. A comparison stops at the first answer that reaches an evidence limit, or at its tray count, and at no other time. Neither changes once it has been prepared.
 5. An answer that the screen has acknowledged is never lost or changed, and it counts once, for the tray that the taster saw.
 6. The report says that a difference was found only if the answers reached the upper limit.
+
+## Other rules
+- An answer is final. There's no undo, and no way to skip a tray, so a taster who can't tell has to guess.
+- After an answer, the next tray comes up once L, M and R have been left alone for a second. Until then they answer nothing.
+- If an answer can't be saved, the screen says so and keeps the tray.
+- If two screens show the same tray, the first answer counts, and the other taster is told that theirs didn't.
+- The closing screen is the same for every finding.
+- A limit that's reached on the last tray counts as reached, and so does one that's met exactly.
+- A comparison that has run out of trays can't be extended, and `new` never replaces a file.
+- Codes have three digits for up to 300 trays, and four above that. So that each cup has its own, a comparison has at most 3,000 trays.
+- Percentages have at most one decimal place. Each risk is above 0 and below 50, and `--noticing` is above 0 and below 100.
+- The exit code is 0 whatever the finding, 1 for trouble with the file or the terminal, 2 for a wrong command line, and 130 after Ctrl-C.
