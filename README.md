@@ -36,7 +36,7 @@ The test is Wald's sequential probability ratio test. With `--noticing` as a fra
 ## What's only tested
 
 - That the screen draws nothing of a comparison but that card, looks the same for every finding, and takes a held key as one answer.
-- That the sheet and the report print what the comparison holds, and that the chances from `new` are right.
+- That the card's codes are the sheet's, that the sheet and the report print what the comparison holds, and that the chances from `new` are right.
 - That orders are drawn evenly.
 - Saving and loading, including a power cut, a full or slow disk, and two screens on one file.
 

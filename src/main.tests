@@ -212,3 +212,14 @@ test "the report follows what was tasted from the sheet" with scenarios {
     expect printed.exit_code == 0 and printed.stdout.lines()[0] == headline
   })
 }
+
+test "after SIGTERM the terminal is put back, and the tasting can carry on" with scenarios {
+  on_a_machine(() => {
+    expect run_command("new t").exit_code == 0
+    app = open_screen("t", "Tray 1")
+    press(app, "l", "Tray 2")
+    app.signal(:term)
+    expect app.wait_for_exit(10s) == 143 and not screen_of(app).contains("Tray")
+    _ = open_screen("t", "Tray 2")
+  })
+}
