@@ -12,17 +12,22 @@ pub type Outcome = counted(next: Card?) | already_answered(next: Card?) | not_sa
 
 pub type Stage = tasting(Card) | between_trays(next: Card, last_key: MonotonicTime) | over
 
-pub type Booth { pub readonly stage: Stage, pub readonly warning: Text = "" }
-
-pub fn Booth.new(waiting: Card?) -> Booth {
-  Booth { stage: if waiting is some(card) { :tasting(card) } else { :over } }
+pub type Booth {
+  pub readonly stage: Stage,
+  pub readonly warning: Text = "",
+  // Whether this screen has finished with a tray, and so has someone to thank.
+  pub readonly has_served: Bool = false,
 }
+
+// The first tray waits like any other, since what was typed before the screen opened is still to be
+// read.
+pub fn Booth.new(waiting: Card?) -> Booth { Booth { stage: waiting_for(waiting) } }
 
 // Handles a cup's key. `submit` records an answer.
 pub fn Booth.key_cup(edit self, cup: Cup, submit: fn(Card, Cup) -> Outcome) {
   match @stage {
     :tasting(card) => @receive(submit(card, cup))
-    :between_trays(next, _) => @move_on(next)
+    :between_trays(next, _) => @stage = waiting_for(next)
     :over => {}
   }
 }
@@ -41,9 +46,14 @@ fn Booth.receive(edit self, outcome: Outcome) {
   }
 }
 
-// The time is read here, after the save, so that a slow disk can't use up the quiet time.
 fn Booth.move_on(edit self, next: Card?) {
-  @stage = if next is some(card) { :between_trays(card, Clock.monotonic()) } else { :over }
+  @has_served = true
+  @stage = waiting_for(next)
+}
+
+// The time is read here, after any save, so that a slow disk can't use up the quiet time.
+fn waiting_for(next: Card?) -> Stage {
+  if next is some(card) { :between_trays(card, Clock.monotonic()) } else { :over }
 }
 
 // Brings up the next tray, if the keys have been quiet for long enough.

@@ -1,8 +1,8 @@
 // These tests run the real main on a simulated machine.
 import extra/tui
 import server/scenarios {
-  CommandResult, HostProcess, becomes_true, power_loss, read_file, run_command, set_disk_fault,
-  start_command, wait, write_file,
+  CommandResult, HostProcess, becomes_true, main_host, power_loss, read_file, run_command,
+  set_disk_fault, start_command, wait, write_file,
 }
 
 fn on_a_machine(scene: fn()) { scenarios.run(main, autostart: false, scene) }
@@ -221,5 +221,17 @@ test "after SIGTERM the terminal is put back, and the tasting can carry on" with
     app.signal(:term)
     expect app.wait_for_exit(10s) == 143 and not screen_of(app).contains("Tray")
     _ = open_screen("t", "Tray 2")
+  })
+}
+
+// As when the README's commands are pasted together, and the r of "report" is waiting to be read.
+test "what was typed before the screen opened doesn't answer the first tray" with scenarios {
+  on_a_machine(() => {
+    expect run_command("new t").exit_code == 0
+    app = start_command("taste t", has_terminal: true)
+    press(app, "./oddcup report t\n", "Tray ")
+    expect_answers("t", "[]")
+    press(app, "m", "Tray 2")
+    expect_answers("t", `["middle"]`)
   })
 }

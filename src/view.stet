@@ -46,7 +46,8 @@ fn page(booth: Booth, is_roomy: Bool) {
   ui.spacer()
   match booth.stage {
     :tasting(card) => tray(card, is_roomy)
-    :between_trays(_, _) => thanks("The next tray is coming up.")
+    :between_trays(_, _) if booth.has_served => thanks("The next tray is coming up.")
+    :between_trays(_, _) => ui.text("A tray is coming up.", align: :center)
     :over => thanks("This tasting is over. Please tell the organizer.")
   }
 

@@ -7,8 +7,17 @@ const second = Card { number: 2, codes: [650, 118, 934] }
 // A screen whose every answer has the same outcome.
 type Rig { booth: Booth, session: ui.Session, outcome: Outcome, submitted: List<(Int, Cup)> = [] }
 
+fn just_opened(outcome: Outcome, size: (Int, Int) = (80, 24)) -> Rig {
+  var screen = Rig { booth: Booth.new(first), session: ui.Session.new(size), outcome }
+  _ = screen.press("")
+  screen
+}
+
+// Returns a screen on which the first tray has come up.
 fn rig(outcome: Outcome, size: (Int, Int) = (80, 24)) -> Rig {
-  Rig { booth: Booth.new(first), session: ui.Session.new(size), outcome }
+  var screen = just_opened(outcome, size)
+  _ = screen.press("", after: 1s)
+  screen
 }
 
 // Waits, types the keys, and returns the text on the screen.
@@ -51,6 +60,16 @@ test "a key that's held or pressed twice answers one tray" {
   _ = screen.press("ll")
   for _ in 0..10 { expect not screen.press("l", after: 700ms).contains("Tray") }
   expect screen.press("", after: 1s).contains("Tray 2") and screen.submitted == [(1, :left)]
+}
+
+test "a key that's down as the screen opens answers nothing, and isn't thanked for" {
+  var screen = just_opened(:counted(second))
+  for _ in 0..3 {
+    shown = screen.press("r", after: 700ms)
+    expect shown.contains("A tray is coming up.") and not shown.contains("Thank you")
+  }
+
+  expect screen.press("", after: 1s).contains("Tray 1") and screen.submitted.is_empty()
 }
 
 test "an answer that isn't saved keeps its tray, and can be keyed again" {
