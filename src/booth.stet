@@ -7,10 +7,19 @@ import ./trays { Card, Cup }
 // delay before it repeats.
 pub const quiet_time = 1s
 
+// How often the screen looks to see whether that time is up.
+pub const tick_period = 100ms
+
+// A longer gap between ticks means that the program stood still, and may have keys yet to read.
+const max_tick_gap = 300ms
+
 // What became of an answer. `next` is the tray that's waiting now, or none if the tasting is over.
 pub type Outcome = counted(next: Card?) | already_answered(next: Card?) | not_saved(reason: Text)
 
-pub type Stage = tasting(Card) | between_trays(next: Card, last_key: MonotonicTime) | over
+// A stretch of time in which the program has been reading keys, and has had none for a cup.
+pub type Quiet { since: MonotonicTime, last_tick: MonotonicTime }
+
+pub type Stage = tasting(Card) | between_trays(next: Card, Quiet) | over
 
 pub type Booth {
   pub readonly stage: Stage,
@@ -53,12 +62,19 @@ fn Booth.move_on(edit self, next: Card?) {
 
 // The time is read here, after any save, so that a slow disk can't use up the quiet time.
 fn waiting_for(next: Card?) -> Stage {
-  if next is some(card) { :between_trays(card, Clock.monotonic()) } else { :over }
+  card = next else return :over
+  now = Clock.monotonic()
+  :between_trays(card, Quiet { since: now, last_tick: now })
 }
 
 // Brings up the next tray, if the keys have been quiet for long enough.
 pub fn Booth.tick(edit self) {
-  if @stage is :between_trays(next, last_key) and Clock.monotonic() - last_key >= quiet_time {
-    @stage = :tasting(next)
+  :between_trays(next, quiet) = @stage else return
+  now = Clock.monotonic()
+  since = if now - quiet.last_tick > max_tick_gap { now } else { quiet.since }
+  @stage = if now - since >= quiet_time {
+    :tasting(next)
+  } else {
+    :between_trays(next, Quiet { since, last_tick: now })
   }
 }

@@ -235,3 +235,19 @@ test "what was typed before the screen opened doesn't answer the first tray" wit
     expect_answers("t", `["middle"]`)
   })
 }
+
+test "a key that's pressed during a freeze doesn't answer an unseen tray" with scenarios {
+  delay = each(50ms, 450ms, 950ms)
+  on_a_machine(() => {
+    expect run_command("new t").exit_code == 0
+    app = open_screen("t", "Tray 1")
+    app.type_text("l")
+    wait(delay)
+    expect screen_of(app).contains("Thank you")
+    main_host().pause(3s)
+    wait(2s)
+    press(app, "l", "Tray 2")
+    wait(5s)
+    expect_answers("t", `["left"]`)
+  })
+}

@@ -1,10 +1,8 @@
 // The tasting screen and its keys.
 import extra/term_ui as ui
 import extra/tui { Style }
-import ./booth { Booth, Outcome }
+import ./booth { Booth, Outcome, tick_period }
 import ./trays { Card, Code, Cup }
-
-const tick = 100ms
 
 const strong = Style { bold: true }
 const faint = Style { dim: true }
@@ -34,7 +32,7 @@ pub fn show(edit booth: Booth, submit: fn(Card, Cup) -> Outcome) uses ui.View, C
     }
   }
 
-  if booth.stage is :between_trays(_, _) and ui.every("quiet", tick) { booth.tick() }
+  if booth.stage is :between_trays(_, _) and ui.every("quiet", tick_period) { booth.tick() }
   if ui.is_pressed(:char('q')) or ui.is_pressed(:char('Q')) { ui.quit() }
 }
 

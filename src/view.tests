@@ -1,5 +1,6 @@
 // A Session runs the view with no terminal.
 import tasks
+import extra/tui
 
 const first = Card { number: 1, codes: [472, 815, 203] }
 const second = Card { number: 2, codes: [650, 118, 934] }
@@ -22,18 +23,29 @@ fn rig(outcome: Outcome, size: (Int, Int) = (80, 24)) -> Rig {
 
 // Waits, types the keys, and returns the text on the screen.
 fn Rig.press(edit self, keys: Str, after: Duration = 0s) -> Text {
-  _ = tasks.sleep(after)
+  for _ in 0..after.ms() / tick_period.ms() {
+    @freeze(tick_period)
+    _ = @draw()
+  }
+
+  @session.send_keys(keys)
+  @draw().text()
+}
+
+// Lets time pass, without running the view.
+fn Rig.freeze(edit self, time: Duration) {
+  _ = tasks.sleep(time)
+  @session.advance(time)
+}
+
+fn Rig.draw(edit self) -> tui.Frame {
   Rig { booth, session, outcome, submitted } = edit self
-  session.advance(after)
-  session.send_keys(keys)
-  frame = session.render((edit provider) => with ui.View = edit provider {
+  session.render((edit provider) => with ui.View = edit provider {
     show(edit booth, (card, cup) => {
       submitted.push((card.number, cup))
       outcome
     })
   })
-
-  frame.text()
 }
 
 test "the screen shows the tray's codes in order, however little room it has" {
@@ -60,6 +72,19 @@ test "a key that's held or pressed twice answers one tray" {
   _ = screen.press("ll")
   for _ in 0..10 { expect not screen.press("l", after: 700ms).contains("Tray") }
   expect screen.press("", after: 1s).contains("Tray 2") and screen.submitted == [(1, :left)]
+}
+
+test "the next tray comes up after a full second, not counting any before a freeze" {
+  var screen = rig(:counted(second))
+  _ = screen.press("l")
+  if each(false, true) {
+    _ = screen.press("", after: 900ms)
+    screen.freeze(each(400ms, 1h))
+    _ = screen.draw()
+  }
+
+  expect not screen.press("", after: 900ms).contains("Tray")
+  expect screen.press("", after: 100ms).contains("Tray 2")
 }
 
 test "a key that's down as the screen opens answers nothing, and isn't thanked for" {
