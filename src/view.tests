@@ -4,19 +4,20 @@ import extra/tui
 
 const first = Card { number: 1, codes: [472, 815, 203] }
 const second = Card { number: 2, codes: [650, 118, 934] }
+const with_long_codes = Card { number: 3000, codes: [9051, 1207, 4863] }
 
 // A screen whose every answer has the same outcome.
 type Rig { booth: Booth, session: ui.Session, outcome: Outcome, submitted: List<(Int, Cup)> = [] }
 
-fn just_opened(outcome: Outcome, size: (Int, Int) = (80, 24)) -> Rig {
-  var screen = Rig { booth: Booth.new(first), session: ui.Session.new(size), outcome }
+fn just_opened(outcome: Outcome, size: (Int, Int) = (80, 24), card: Card = first) -> Rig {
+  var screen = Rig { booth: Booth.new(card), session: ui.Session.new(size), outcome }
   _ = screen.press("")
   screen
 }
 
-// Returns a screen on which the first tray has come up.
-fn rig(outcome: Outcome, size: (Int, Int) = (80, 24)) -> Rig {
-  var screen = just_opened(outcome, size)
+// Returns a screen on which the card has come up.
+fn rig(outcome: Outcome, size: (Int, Int) = (80, 24), card: Card = first) -> Rig {
+  var screen = just_opened(outcome, size, card)
   _ = screen.press("", after: 1s)
   screen
 }
@@ -52,6 +53,38 @@ test "the screen shows the tray's codes in order, however little room it has" {
   var screen = rig(:counted(second), each((80, 24), (48, 20), (48, 18), (47, 18), (30, 8)))
   words = screen.press("").words().list()
   expect words.filter(word => word.to_int() is not none) == ["1", "472", "815", "203"]
+}
+
+// Reads the screen as a taster would. A cup's letter starts its line, or else stands under its
+// code.
+fn letter_for(screen: Str, code: Code) -> Text {
+  lines = screen.lines()
+  row = lines.find_where(line => line.contains("{code}")) else panic("the code isn't shown")
+  (before, _) = lines[row].cut_text("{code}")
+  if before.ends_with(": cup ") { return before.trim_suffix(": cup ").trim() }
+
+  under = lines[row + 1..].filter_map(line => line.char_list().get(before.char_count() + 1))
+  letter = under.first_where(char => char is 'A'..='Z') else panic("the cup has no letter")
+  "{letter}"
+}
+
+test "the letter that's shown with a cup's code chooses that cup" {
+  size = each((80, 24), (81, 25), (48, 20), (47, 20), (48, 19), (30, 8))
+  card = each(first, with_long_codes)
+  (place, cup, letter) = each((0, Cup.left, "L"), (1, Cup.middle, "M"), (2, Cup.right, "R"))
+  var screen = rig(:counted(second), size, card)
+  expect letter_for(screen.press(""), card.codes[place]) == letter
+
+  _ = screen.press(each(letter, letter.lower_ascii()))
+  expect screen.submitted == [(card.number, cup)]
+}
+
+test "no cup's code or letter stands out from the others" {
+  labels = each(["472", "815", "203"], [" L", " M", " R"])
+  var screen = rig(:counted(second), each((80, 24), (30, 8)))
+  runs = screen.draw().runs().flat_map(line => line).filter(run => not run.text.contains("Press"))
+  styles = labels.filter_map(label => runs.first_where(run => run.text.contains(label))?.style)
+  expect styles.size == 3 and styles[0] == styles[1] and styles[1] == styles[2]
 }
 
 test "one key answers, and the next tray comes up" {
