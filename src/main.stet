@@ -42,6 +42,24 @@ Setup is cli.Cli {
   beta as "--beta PERCENT"
 }
 
+// A comparison is only ever created with the settings on the command line, in the file it names.
+claim before store.create(path, plan) {
+  any cli.read<Command>(_, _, _, _, _) returned command {
+    command is :new(file, setup)
+      and path.display() == file.path().display()
+      and is_as_asked(plan, setup)
+  }
+}
+
+spec fn is_as_asked(plan: Plan, setup: Setup) -> Bool {
+  plan.tea_a == setup.tea_a
+    and plan.tea_b == setup.tea_b
+    and plan.lineup.orders.size == setup.trays
+    and plan.limits.noticing == setup.noticing
+    and plan.limits.alpha == setup.alpha
+    and plan.limits.beta == setup.beta
+}
+
 // How long the program has to finish after a signal such as SIGTERM.
 const time_to_stop = 5s
 

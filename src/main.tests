@@ -78,6 +78,43 @@ test "new fixes the settings, and each run on the sheet has all six orders" with
   })
 }
 
+// The limits are 3 and 1/2, so it ends at a wrong first answer, or at two right ones.
+test "new shows the chances for the settings that were asked for" with scenarios {
+  on_a_machine(() => {
+    made =
+      run_command("new t --tea-a Rack --tea-b Solar --trays 2 --noticing 50 --alpha 20 --beta 40")
+    expect made.stdout == """
+      Tea A: Rack
+      Tea B: Solar
+      Seeking a difference that 50.0% of tasters would notice, in at most 2 trays.
+      Limits set for risks of 20.0% (a false difference) and 40.0% (a missed one).
+
+      How it may end          If nobody notices  If 50.0% notice
+      A difference is found              11.11%           44.44%
+      No difference is found             66.67%           33.33%
+      More tasting is needed             22.22%           22.22%
+      Trays on average                      1.3              1.7
+
+      The trays are ready. Next, print the pouring sheet.
+
+      """
+  })
+}
+
+test "each setting moves the tray at which the tasting stops" with scenarios {
+  (settings, marks, headline) = each(
+    ("--alpha 25", "+++", "A difference was found."),    // 1.6^3 >= 90/25 > 1.6^2
+    ("--beta 40", "---", "No difference was found."),    // 0.7^3 <= 40/95 < 0.7^2
+    ("--noticing 90", "-", "No difference was found."),  // 0.1 <= 10/95
+    ("--trays 2", "++", "More tasting is needed."),
+  )
+  on_a_machine(() => {
+    expect run_command("new t {settings}").exit_code == 0
+    expect taste_from_sheet("t", marks).last() is some(screen) and screen.contains("is over")
+    expect run_command("report t").stdout.lines()[0] == headline
+  })
+}
+
 test "each comparison gets its own trays, and keeps them" with scenarios {
   on_a_machine(() => {
     expect run_command("new t").exit_code == 0 and run_command("new u").exit_code == 0
