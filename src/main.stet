@@ -65,8 +65,21 @@ const time_to_stop = 5s
 
 fn fresh_seed() -> u64 { Random.bytes(8).load_le64(0) }
 
+spec fn is_seed_from(random_bytes: List<u8>?, seed: u64) -> Bool {
+  random_bytes is some(drawn) and drawn.size == 8 and drawn.load_le64(0) == seed
+}
+
 // This doesn't print the pouring sheet, which could stay in the terminal that tasters will use.
 fn prepare(path: Path, setup: Setup) {
+  // The orders are drawn from 64 new random bits, and the codes, which tasters see, from 64 others.
+  claim before Lineup.draw(_, order_seed, code_seed) {
+    Random.bytes.calls.size == 2
+      and is_seed_from(Random.bytes.calls[0].result, order_seed)
+      and is_seed_from(Random.bytes.calls[1].result, code_seed)
+  }
+
+  claim before store.create(_, plan) { last Lineup.draw returned drawn and drawn == plan.lineup }
+
   plan = Plan {
     tea_a: setup.tea_a,
     tea_b: setup.tea_b,

@@ -125,6 +125,20 @@ test "each comparison gets its own trays, and keeps them" with scenarios {
   })
 }
 
+test "an old sheet gives away neither the orders nor the codes of a new one" with scenarios {
+  on_a_machine(() => {
+    var orders = Set<List<Text>>(), codes = Set<List<Text>>()
+    for file in ["t", "u", "v", "w"] {
+      expect run_command("new {file}").exit_code == 0
+      rows = sheet_rows(file)
+      orders.add(rows.map(row => "{row[2]}{row[4]}{row[6]}"))
+      codes.add(rows.map(row => row[1]))
+    }
+
+    expect orders.size == 4 and codes.size == 4
+  })
+}
+
 test "a setting that's out of range is refused" with scenarios {
   on_a_machine(() => {
     for setting in [

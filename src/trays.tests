@@ -34,3 +34,19 @@ test "the same codes can go with other orders" {
   (first, second) = (Lineup.draw(60, 1, 9), Lineup.draw(60, 2, 9))
   expect first.codes == second.codes and first.orders != second.orders
 }
+
+test "every bit of each seed counts" {
+  seeds = [u64(0)] + List.filled_by(64, bit => u64(1) << bit)
+  expect Set.of(seeds.map(seed => Lineup.draw(60, seed, 0).orders)).size == 65
+  expect Set.of(seeds.map(seed => Lineup.draw(60, 0, seed).codes)).size == 65
+}
+
+test "the runs that have been served don't foretell the next" {
+  runs = Lineup.draw(3000, 7, 8).orders.chunks(6).map(run => run.map(spelled).join(" "))
+
+  // 500 runs that are drawn from all 720 have 361 different ones on average, give or take 7.
+  expect 330 <= Set.of(runs).size <= 390
+
+  // There are 720^3 series of three runs, so one is very unlikely to come round again.
+  expect Set.of(List.filled_by(498, at => runs[at..at + 3].join(" "))).size == 498
+}
