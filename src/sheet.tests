@@ -1,5 +1,5 @@
 import json
-import ./samples { usual_limits }
+import ./samples { prepared, usual_limits }
 
 test "a sheet gives each cup's code and tea" {
   lineup = json.decode<Lineup>(`{"orders":["aab","baa"],"codes":[101,102,103,104,105,106]}`)
@@ -20,4 +20,12 @@ test "a sheet gives each cup's code and tea" {
        2   104 B   105 A   106 A
 
     """
+}
+
+test "the totals are those of the cups that are listed" (size: u8, seed: u64) {
+  sheet = pouring_sheet(prepared(Int(size) + 2, seed).plan)
+  (_, some(trays)) = sheet.cut_text("Right\n") else panic("it names the columns")
+  for tea in ["A", "B"] {
+    expect sheet.contains(" {trays.count(tea)} cups of tea {tea}")
+  }
 }

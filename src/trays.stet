@@ -101,6 +101,14 @@ pub fn Lineup.size(self) -> TrayCount { @orders.size }
 // `tray` counts from 0.
 pub fn Lineup.code(self, tray: Size, cup: Cup) -> Code {
   require tray < @orders.size
+  claim result
+    == @codes[
+      3 * tray + match cup {
+        :left => 0
+        :middle => 1
+        :right => 2
+      }
+    ]
 
   @codes[cups_per_tray * tray + Int(cup)]
 }
@@ -110,6 +118,11 @@ pub data Card { number: Int, codes: [Code; 3] }
 
 pub fn Lineup.card(self, tray: Size) -> Card {
   require tray < @orders.size
+  claim result.number == tray + 1
+  claim result.codes[..] == @codes[3 * tray..3 * tray + 3]
+
+  // The code that a taster picks out is that of the cup that's scored.
+  claim every cup: Cup { result.codes[Int(cup)] == @code(tray, cup) }
 
   Card { number: tray + 1, codes: [@code(tray, :left), @code(tray, :middle), @code(tray, :right)] }
 }
