@@ -19,14 +19,31 @@ pub Damage is Shown {
   }
 }
 
+// Whether a file with these contents holds this plan and these answers.
+spec fn holds(contents: [u8], plan: Plan, answers: List<Cup>) -> Bool {
+  text = json.unmarked(contents)
+  is_utf8(text) and json.means_as_saved(text, Saved { plan, answers })
+}
+
 fn encode(comparison: Comparison) -> List<u8> {
+  claim holds(result, comparison.plan, comparison.answers)
+
   concat([json.encode(Saved { plan: comparison.plan, answers: comparison.answers }), "\n"])
 }
 
 fn decode(contents: [u8]) -> Comparison {
+  claim if succeeds { holds(contents, result.plan, result.answers) }
+  claim every kept: Comparison {
+    if holds(contents, kept.plan, kept.answers) {
+      succeeds and result.plan == kept.plan and result.answers == kept.answers
+    }
+  }
+
   saved = json.decode_saved<Saved>(contents) catch e { fail Damage.unreadable(e) }
   var comparison = Comparison.new(saved.plan)
-  for cup in saved.answers {
+  for count, cup in saved.answers {
+    invariant comparison.plan == saved.plan and comparison.answers == saved.answers[..count]
+
     card = comparison.next_card() else fail Damage.answers_after_the_end
     if not comparison.answer(card, cup) { panic("the waiting tray always takes an answer") }
   }
@@ -34,10 +51,31 @@ fn decode(contents: [u8]) -> Comparison {
   comparison
 }
 
-// Fails if the file exists, since its trays may have been poured or tasted.
-pub fn create(path: Path, plan: Plan) { io.save_new(path, encode(Comparison.new(plan))) }
+// Whatever is saved can be read back, with the same plan, answers and finding.
+pub proof fn a_comparison_reads_back(comparison: Comparison) {
+  claim decode(encode(comparison)).plan == comparison.plan
+  claim decode(encode(comparison)).answers == comparison.answers
+  claim decode(encode(comparison)).finding() == comparison.finding()
+}
 
-pub fn load(path: Path) -> Comparison { decode(io.read(path)) }
+// Fails if the file exists, since its trays may have been poured or tasted.
+pub fn create(path: Path, plan: Plan) {
+  claim never uses files except [io.save_new]
+  claim before io.save_new(to, contents, _) { to == path and holds(contents, plan, []) }
+  claim if succeeds { io.save_new returned _ }
+
+  io.save_new(path, encode(Comparison.new(plan)))
+}
+
+pub fn load(path: Path) -> Comparison {
+  claim if succeeds {
+    any io.read(from, _) returned contents {
+      from == path and holds(contents, result.plan, result.answers)
+    }
+  }
+
+  decode(io.read(path))
+}
 
 // What became of an answer, and the tray that's waiting now, if any.
 pub data Receipt { was_counted: Bool, next: Card? }
