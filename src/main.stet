@@ -42,6 +42,9 @@ Setup is cli.Cli {
   beta as "--beta PERCENT"
 }
 
+// No file is written except to create a comparison or to add an answer.
+claim never uses files except [files.read, store.create, store.record]
+
 // A comparison is only ever created with the settings on the command line, in the file it names.
 claim before store.create(path, plan) {
   any cli.read<Command>(_, _, _, _, _) returned command {

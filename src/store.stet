@@ -83,13 +83,54 @@ pub data Receipt { was_counted: Bool, next: Card? }
 // Adds an answer to what the file holds now, so that two screens can't undo each other's work. The
 // answer is on the disk when this returns.
 pub fn record(path: Path, tasted: Card, cup: Cup) -> Receipt {
+  claim never uses files except [io.update]
+  claim before io.update(to, _, _, _) { to == path }
+  claim if succeeds { io.update returned _ }
+  claim before with_answer(_, card, keyed) { card == tasted and keyed == cup }
+  claim if succeeds {
+    last with_answer returned change and change.receipt == result
+  }
+
   var receipt: Receipt? = none
   io.update(path, contents => {
-    var comparison = decode(contents else fail io.error(path, :missing))
-    was_counted = comparison.answer(tasted, cup)
-    receipt = Receipt { was_counted, next: comparison.next_card() }
-    encode(comparison)
+    claim if succeeds {
+      last with_answer(was, _, _) returned change and contents == was and result == change.contents
+    }
+
+    change = with_answer(contents else fail io.error(path, :missing), tasted, cup)
+    receipt = change.receipt
+    change.contents
   })
 
   receipt else panic("an update that succeeds has read the file")
+}
+
+data Change { contents: List<u8>, receipt: Receipt }
+
+// Returns what a file with these contents should hold once the answer has been offered.
+fn with_answer(contents: [u8], tasted: Card, cup: Cup) -> Change {
+  claim if succeeds { decode(contents) returns _ }
+  claim if decode(contents) returns was {
+    is_waiting = was.next_card() == tasted
+    succeeds
+      and result.receipt.was_counted == is_waiting
+      and holds(
+        result.contents,
+        was.plan,
+        if is_waiting { was.answers + [cup] } else { was.answers },
+      )
+  }
+
+  claim if succeeds {
+    if decode(result.contents) returns now {
+      if now.next_card() returns waiting { result.receipt.next == waiting }
+    }
+  }
+
+  var comparison = decode(contents)
+  was_counted = comparison.answer(tasted, cup)
+  Change {
+    contents: encode(comparison),
+    receipt: Receipt { was_counted, next: comparison.next_card() },
+  }
 }
