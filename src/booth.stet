@@ -30,14 +30,45 @@ pub type Booth {
 
 // The first tray waits like any other, since what was typed before the screen opened is still to be
 // read.
-pub fn Booth.new(waiting: Card?) -> Booth { Booth { stage: waiting_for(waiting) } }
+pub fn Booth.new(waiting: Card?) -> Booth {
+  claim is_waiting_for(result.stage, waiting)
+
+  Booth { stage: waiting_for(waiting) }
+}
 
 // Handles a cup's key. `submit` records an answer.
 pub fn Booth.key_cup(edit self, cup: Cup, submit: fn(Card, Cup) -> Outcome) {
+  // The card that's being tasted is submitted, once. At any other stage, nothing is.
+  claim before send(card, keyed, _) { old @stage == :tasting(card) and keyed == cup }
+  claim send.calls.size == Int(old @stage is :tasting(_))
+
+  // An answer that isn't saved keeps its tray. Any other leaves it for the one that's waiting now.
+  claim every send returned outcome {
+    match outcome {
+      :counted(next) => is_waiting_for(@stage, next) and @warning.is_empty()
+      :already_answered(next) => is_waiting_for(@stage, next) and not @warning.is_empty()
+      :not_saved(_) => @stage == old @stage and not @warning.is_empty()
+    }
+  }
+
+  claim if old @stage is :between_trays(next, _) { is_waiting_for(@stage, next) }
+  claim if old @stage is :over { @stage is :over }
+
   match @stage {
-    :tasting(card) => @receive(submit(card, cup))
+    :tasting(card) => @receive(send(card, cup, submit))
     :between_trays(next, _) => @stage = waiting_for(next)
     :over => {}
+  }
+}
+
+// Claims can't name a parameter's calls, so `submit` is called through this.
+fn send(card: Card, cup: Cup, submit: fn(Card, Cup) -> Outcome) -> Outcome { submit(card, cup) }
+
+spec fn is_waiting_for(stage: Stage, next: Card?) -> Bool {
+  match stage {
+    :tasting(_) => false
+    :between_trays(card, _) => next == card
+    :over => next is none
   }
 }
 
@@ -69,6 +100,11 @@ fn waiting_for(next: Card?) -> Stage {
 
 // Brings up the next tray, if the keys have been quiet for long enough.
 pub fn Booth.tick(edit self) {
+  claim match old @stage {
+    :between_trays(next, _) => @stage == :tasting(next) or is_waiting_for(@stage, next)
+    else => @stage == old @stage
+  }
+
   :between_trays(next, quiet) = @stage else return
   now = Clock.monotonic()
   since = if now - quiet.last_tick > max_tick_gap { now } else { quiet.since }

@@ -45,6 +45,9 @@ Setup is cli.Cli {
 // No file is written except to create a comparison or to add an answer.
 claim never uses files except [files.read, store.create, store.record]
 
+// An answer can only come from a key that's pressed at the screen.
+claim before store.record(_, _, _) inside booth.send { not store.record called }
+
 // A comparison is only ever created with the settings on the command line, in the file it names.
 claim before store.create(path, plan) {
   any cli.read<Command>(_, _, _, _, _) returned command {
@@ -100,6 +103,17 @@ fn prepare(path: Path, setup: Setup) {
 }
 
 fn submit(path: Path, tasted: Card, cup: Cup) -> Outcome {
+  claim before store.record(file, card, keyed) { file == path and card == tasted and keyed == cup }
+  claim store.record.calls.size == 1
+
+  // The screen hears that an answer counted only once it's saved, and nothing of how it scored.
+  claim match result {
+    :counted(next) => last store.record returned saved and saved.was_counted and saved.next == next
+    :already_answered(next) =>
+      last store.record returned saved and not saved.was_counted and saved.next == next
+    :not_saved(_) => store.record failed _
+  }
+
   receipt = store.record(path, tasted, cup) catch e {
     return :not_saved(match e {
       io.Error(problem) => "{problem.reason}"
@@ -113,11 +127,19 @@ fn submit(path: Path, tasted: Card, cup: Cup) -> Outcome {
 
 // Each answer is saved as it's keyed, so there's nothing to save when the screen closes.
 fn taste(path: Path) -> u8 {
+  claim before Booth.new(waiting) {
+    last store.load(file) returned loaded and file == path and waiting == loaded.next_card()
+  }
+
   var state = Booth.new(store.load(path).next_card())
   options = ui.Options { uses_mouse: false }
   (ending, received) = terminal.full_screen(time_to_stop, screen => with ScreenIo = screen.io() {
     ui.run(edit state, options, (edit draft, edit provider) => with ui.View = edit provider {
-      view.show(edit draft, (card, cup) => submit(path, card, cup))
+      view.show(edit draft, (card, cup) => {
+        claim submit.calls.size == 1 and submit(path, card, cup) returned result
+
+        submit(path, card, cup)
+      })
     })
   }) catch e {
     return io.report(1, "oddcup: can't use the terminal: {e}")

@@ -20,20 +20,31 @@ table key_for(cup: Cup) -> Char {
 
 // `submit` records an answer, and is the screen's only way to the comparison.
 pub fn show(edit booth: Booth, submit: fn(Card, Cup) -> Outcome) uses ui.View, Clock.monotonic {
+  // The only card that's drawn is the one that a key would answer, and a pass answers at most once.
+  claim before tray(card, _) { (old booth).stage == :tasting(card) }
+  claim before Booth.key_cup(current, cup, _) {
+    current.stage == (old booth).stage and last keyed_cup returned keyed and keyed == cup
+  }
+
+  claim Booth.key_cup.calls.size <= 1
+
   ui.with_size((columns, rows) => {
     is_roomy = columns >= min_columns and rows >= min_rows
     ui.column(height: :fill, () => page(booth, is_roomy))
   })
 
-  for cup in Cup.all {
-    key = key_for(cup)
-    if ui.is_pressed(:char(key)) or ui.is_pressed(:char(key.lower_ascii())) {
-      booth.key_cup(cup, submit)
-    }
-  }
-
+  if keyed_cup() is some(cup) { booth.key_cup(cup, submit) }
   if booth.stage is :between_trays(_, _) and ui.every("quiet", tick_period) { booth.tick() }
   if ui.is_pressed(:char('q')) or ui.is_pressed(:char('Q')) { ui.quit() }
+}
+
+fn keyed_cup() -> Cup? {
+  for cup in Cup.all {
+    key = key_for(cup)
+    if ui.is_pressed(:char(key)) or ui.is_pressed(:char(key.lower_ascii())) { return cup }
+  }
+
+  none
 }
 
 fn page(booth: Booth, is_roomy: Bool) {
