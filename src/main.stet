@@ -153,12 +153,32 @@ fn taste(path: Path) -> u8 {
   }
 }
 
+fn print_sheet(path: Path) {
+  claim if succeeds {
+    last store.load(file) returned loaded
+      and file == path
+      and io.printed() == sheet.pouring_sheet(loaded.plan).bytes
+  }
+
+  io.write_stdout(sheet.pouring_sheet(store.load(path).plan))
+}
+
+fn print_report(path: Path) {
+  claim if succeeds {
+    last store.load(file) returned loaded
+      and file == path
+      and io.printed() == report.report(loaded).bytes
+  }
+
+  io.write_stdout(report.report(store.load(path)))
+}
+
 fn run(command: Command) -> u8 {
   match command {
     :new(file, setup) => prepare(file.path(), setup)
-    :sheet(file) => io.write_stdout(sheet.pouring_sheet(store.load(file.path()).plan))
+    :sheet(file) => print_sheet(file.path())
     :taste(file) => return taste(file.path())
-    :report(file) => io.write_stdout(report.report(store.load(file.path())))
+    :report(file) => print_report(file.path())
   }
 
   0

@@ -1,6 +1,6 @@
 // The report, for the researchers.
 import ./comparison { Comparison, Finding, Plan }
-import ./evidence { Evidence }
+import ./evidence { Evidence, Limit, wald_limit }
 import ./sheet { plan_summary }
 
 // The columns between the two limits, in the chart of the evidence.
@@ -19,10 +19,25 @@ table explanation(finding: Finding) -> Str {
 }
 
 pub fn report(comparison: Comparison) -> Text {
+  // It opens with a verdict on the teas just when the answers have reached that limit.
+  claim match limit_of(comparison) {
+    some(:upper) => result.starts_with("A difference was found.")
+    some(:lower) => result.starts_with("No difference was found.")
+    none => result.starts_with("More tasting is needed")
+  }
+
+  // Until it ends, the report depends on nothing but the plan and the number of answers.
+  claim if comparison.finding() is none {
+    result == progress(comparison.plan, comparison.answers.size)
+  }
+
   finding = comparison.finding() else return progress(comparison.plan, comparison.answers.size)
+  "{headline(finding)}\n{details(comparison, finding)}"
+}
+
+fn details(comparison: Comparison, finding: Finding) -> Text {
   (evidence, limits) = (comparison.evidence, comparison.plan.limits)
   """
-    {headline(finding)}
     {explanation(finding)}
 
     {plan_summary(comparison.plan)}
@@ -32,6 +47,11 @@ pub fn report(comparison: Comparison) -> Text {
 
     {tray_log(comparison)}
     """
+}
+
+spec fn limit_of(comparison: Comparison) -> Limit? {
+  right = comparison.evidence.right
+  wald_limit(comparison.plan.limits, right, comparison.answers.size - right)
 }
 
 // An open comparison's score is withheld, so that nobody gives up on it for how it's going.
