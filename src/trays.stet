@@ -59,6 +59,13 @@ fn has_each_order_once(run: [Order]) -> Bool {
   Order.all.all(order => run.count(served => served == order) == 1)
 }
 
+// This says what balance is for without `has_each_order_once`, which could be wrong.
+pub proof fn each_run_serves_every_order(lineup: Lineup, run: Size, order: Order) {
+  require 6 * run + 6 <= lineup.orders.size
+
+  claim lineup.orders[6 * run..6 * run + 6].count(served => served == order) == 1
+}
+
 // Tasters see the codes, so those have a seed of their own, and say nothing about the orders.
 pub fn Lineup.draw(size: TrayCount, order_seed: u64, code_seed: u64) -> Lineup {
   claim result.size() == size
