@@ -31,6 +31,9 @@ test "a file that breaks a rule is refused" {
     ("106", "6"),
     ("5.0", "0"),
     ("Rack", " "),
+    ("Rack", `Rack\nA difference was found.`),
+    ("Rack", `\u001b[2JRack`),
+    ("Rack", `\u202eRack`),
     (`"right"`, `"right","left","left"`),
     (`"answers"`, `"comment":1,"answers"`),
   )
