@@ -189,6 +189,57 @@ test "an answer that was thanked for outlasts a power cut" with scenarios {
   })
 }
 
+// Keys M while the screen shows tray 1 and R while it shows tray 2, again if need be. Returns how
+// many trays the screen has moved on from.
+fn taste_two_trays(app: HostProcess) -> Int {
+  var keyed = 0, acknowledged = 0
+  for _ in 0..10 {
+    wait(500ms)
+    screen = screen_of(app)
+    if screen.contains("Thank you") { acknowledged = keyed }
+    for tray, key in ["m", "r"] {
+      if screen.contains("Tray {tray + 1}") {
+        (acknowledged, keyed) = (tray, tray + 1)
+        app.type_text(key)
+      }
+    }
+  }
+
+  acknowledged
+}
+
+test "whatever fails during a tasting, no acknowledged answer is lost or changed" with scenarios {
+  on_a_machine(() => {
+    expect run_command("new t --trays 2").exit_code == 0
+    rows = sheet_rows("t")
+    acknowledged = simulate(() => taste_two_trays(start_command("taste t", has_terminal: true)))
+    power_loss()
+
+    // One more may have been saved, if the fault came before the taster was thanked.
+    saved = read_file("t") else panic("the file has gone")
+    count = ["[]", `["middle"]`, `["middle","right"]`].find_where(list => saved.contains(list))
+    expect count == acknowledged or count == acknowledged + 1
+
+    // Nothing that the fault left behind keeps the tasting from being finished.
+    app = start_command("taste t", has_terminal: true)
+    _ = taste_two_trays(app)
+    expect screen_of(app).contains("is over") and sheet_rows("t") == rows
+    expect_answers("t", `["middle","right"]`)
+  })
+}
+
+test "whatever fails during new, there's a whole comparison or none" with scenarios {
+  on_a_machine(() => {
+    made = simulate(() => run_command("new t --trays 2"))
+    power_loss()
+    if made.exit_code != 0 and read_file("t") is none {
+      expect run_command("new t --trays 2").exit_code == 0
+    }
+
+    expect sheet_rows("t").size == 2
+  })
+}
+
 test "two screens can't both answer a tray" with scenarios {
   on_a_machine(() => {
     expect run_command("new t").exit_code == 0

@@ -60,7 +60,10 @@ test "a file is never replaced by a new comparison" {
 test "when three screens answer a tray at once, just one counts" {
   plan = prepared(6).plan
   create("tea.json", plan)
-  receipts = tasks.map(Cup.all, cup => record("tea.json", plan.lineup.card(0), cup))
+  receipts = simulate(only: [], () => {
+    tasks.map(Cup.all, cup => record("tea.json", plan.lineup.card(0), cup))
+  })
+
   expect receipts.all(receipt => receipt.next == plan.lineup.card(1))
 
   counted = Cup.all.filter(cup => receipts[Int(cup)].was_counted)
