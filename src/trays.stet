@@ -70,12 +70,20 @@ pub proof fn each_run_serves_every_order(lineup: Lineup, run: Size, order: Order
 pub fn Lineup.draw(size: TrayCount, order_seed: u64, code_seed: u64) -> Lineup {
   claim result.size() == size
 
+  // The orders have their seed to themselves.
+  claim before draw_orders(_, seed) { seed == order_seed }
+  claim before draw_codes(_, seed) { seed == code_seed }
+  claim last draw_orders returned orders and orders == result.orders
+
   Lineup { orders: draw_orders(size, order_seed), codes: draw_codes(size, code_seed) }
 }
 
 fn draw_orders(size: TrayCount, seed: u64) -> List<Order> {
   claim result.size == size
   claim every run in 0..size / 6 { has_each_order_once(result[6 * run..6 * run + 6]) }
+
+  // A seed that was cut down would leave few enough lineups to guess among.
+  claim random.new.calls.size == 1 and random.new(seed) called
 
   var rng = random.new(seed), orders = List<Order>()
   for _ in 0..size.ceil_div(trays_per_run) { orders.append(draw_run(edit rng)) }
