@@ -27,17 +27,41 @@ The test is Wald's sequential probability ratio test. With `--noticing` as a fra
 
 ## What's proved
 
-- Each complete run of six trays uses all six serving orders once, and no two cups share a code. A file that's read is checked for both.
+The proofs take the claims of Stet's libraries as given. Most are about calls that return, so they don't rule out a crash.
+
+**Preparing**
+- A comparison is created with the teas, tray count and limits that were read from the command line. Which option fills which setting, and the defaults, are only tested.
+- Its orders are drawn from a new random seed of 64 bits, and its codes from another. That the shuffles make good use of those is only tested.
+- Each complete run of six trays uses all six serving orders once, and no two cups share a code.
 - Every tray has two cups alike, and the one that's scored as odd is the other.
-- A comparison ends exactly when its evidence, worked out with no rounding, is at or beyond a limit, or its trays have all been answered. Its finding is "difference" just when that's the upper limit, and no answer is taken afterward.
-- An answer is accepted just when it's for the tray that's waiting. It's added once, and changes neither the plan nor an earlier answer.
+- The sheet lists every tray once, in order, with its card's codes from left to right and the tea for each. A card is all that the screen is told of a tray: its number and its codes.
+
+**Tasting**
 - The card that describes the waiting tray depends only on the codes and on how many trays have been answered, and not on the teas, the orders or the score.
+- The only card that the screen draws is the one that a key would answer, and a key submits it once. Between trays, and after the end, nothing is submitted. The proof stops at the card that's handed over for drawing, and starts again at the cup that a key was taken to mean.
+- The screen is told that an answer counted only once it's been saved. If saving fails, the screen keeps the tray.
+- An answer is accepted just when it's for the tray that's waiting. It's added once, and changes neither the plan nor an earlier answer.
+- A comparison ends exactly when its evidence, worked out with no rounding, is at or beyond a limit, or its trays have all been answered. Its finding is "difference" just when that's the upper limit, and no answer is taken afterward.
+
+**Saving**
+- The bytes that are saved for a comparison read back with the same plan, answers and finding.
+- The program writes a file only to create a comparison, or to save what that file held with at most the keyed answer added. These proofs stop at the calls that read and write the disk.
+
+**Reporting**
+- The report opens with "A difference was found" just when the answers reached the upper limit, with "No difference was found" just when they reached the lower one, and otherwise with "More tasting is needed".
+- An open comparison's report depends only on its plan and its number of answers.
+
+## What's checked as it runs
+
+Each time a file is read, it's refused if a run is unbalanced, two cups share a code, a setting is out of range, or an answer comes after the end.
 
 ## What's only tested
 
-- That the screen draws nothing of a comparison but that card, looks the same for every finding, and takes a held key as one answer.
-- That the card's codes are the sheet's, that the sheet and the report print what the comparison holds, and that the chances from `new` are right.
-- That orders are drawn evenly.
-- Saving and loading, including a power cut, a full or slow disk, and two screens on one file.
+- That the screen shows the card's codes in order, that the letter shown with a code chooses that cup, and that no cup's label stands out. Those tests go down to 30 columns by 8 rows.
+- That the screen, with its warnings, shows nothing else of a comparison, and looks the same for every finding.
+- That the next tray does come up, and that it isn't answered by a key that's held, typed before the screen opened, or pressed while the program was frozen.
+- That orders are drawn evenly, and that one run doesn't foretell another.
+- The sheet's heading and totals, the report below its first line, and the chances from `new`.
+- That saving and loading succeed on a working disk, and that no acknowledged answer is lost to a kill, a power cut, a full, slow or failing disk, or a second screen on the same file.
 
 Nothing stops someone who can open the file from reading the teas, or editing it into another valid comparison.
