@@ -353,3 +353,20 @@ test "a key that's pressed during a freeze doesn't answer an unseen tray" with s
     expect_answers("t", `["left"]`)
   })
 }
+
+test "a key doesn't answer a tray whose codes don't fit in the window" with scenarios {
+  on_a_machine(() => {
+    expect run_command("new t").exit_code == 0
+    app = open_screen("t", "Tray 1")
+    app.resize(80, 3)
+    wait(2s)
+    app.type_text("r")
+    wait(2s)
+    expect_answers("t", "[]")
+
+    app.resize(80, 24)
+    press(app, "", "Tray 1")
+    press(app, "m", "Tray 2")
+    expect_answers("t", `["middle"]`)
+  })
+}
