@@ -164,3 +164,40 @@ test "a screen of any size can be drawn" (columns: u8, rows: u8) {
   var screen = rig(:not_saved("the disk is full"), (Int(columns), Int(rows)))
   _ = screen.press("l")
 }
+
+type Step = resize(columns: Columns, rows: Rows) | key(Cup, was_saved: Bool) | wait(ticks: Ticks)
+type Columns = Int where 0 <= it <= 60
+type Rows = Int where 0 <= it <= 24
+type Ticks = Int where 1 <= it <= 15
+
+// Whether a taster could read the tray's number, and each of its codes with its letter.
+fn shows_whole(screen: Str, card: Card) -> Bool {
+  screen.contains("Tray {card.number}")
+    and card.codes.all(code => screen.contains("{code}"))
+    and card.codes[..].map(code => letter_for(screen, code)) == ["L", "M", "R"]
+}
+
+test "a key answers just when the whole tray is in sight" (steps: List<Step>) {
+  card = with_long_codes
+  var screen = rig(:counted(card), (80, 24), card), seen = screen.press("")
+  for step in steps {
+    match step {
+      :resize(columns, rows) => {
+        screen.session.resize((columns, rows))
+        seen = screen.press("")
+      }
+      :key(cup, was_saved) => {
+        screen.outcome = if was_saved { :counted(card) } else { :not_saved("the disk is full") }
+        expected = if shows_whole(seen, card) { [(card.number, cup)] } else { List<(Int, Cup)>() }
+        seen = screen.press(["l", "m", "r"][Int(cup)])
+        expect replace(edit screen.submitted, []) == expected
+      }
+      :wait(ticks) => seen = screen.press("", after: tick_period * ticks)
+    }
+  }
+
+  // Whatever went before, the smallest window that's promised brings the tray back.
+  screen.session.resize((30, 8))
+  _ = screen.press("")
+  expect shows_whole(screen.press("", after: 1s), card)
+}
