@@ -24,7 +24,7 @@ pub type Stage = tasting(Card) | between_trays(next: Card, Quiet) | over
 pub type Booth {
   pub readonly stage: Stage,
   pub readonly warning: Text = "",
-  // Whether this screen has finished with a tray, and so has someone to thank.
+  // Whether the last tray to leave the screen was finished with, so that there's someone to thank.
   pub readonly has_served: Bool = false,
 }
 
@@ -96,6 +96,24 @@ fn waiting_for(next: Card?) -> Stage {
   card = next else return :over
   now = Clock.monotonic()
   :between_trays(card, Quiet { since: now, last_tick: now })
+}
+
+// Call this when a tray couldn't be seen. It has to come up again before a key can answer it.
+pub fn Booth.hide_tray(edit self) {
+  claim match old @stage {
+    :tasting(card) => is_waiting_for(@stage, card) and not @has_served
+    :between_trays(next, _) => is_waiting_for(@stage, next)
+    :over => @stage is :over
+  }
+
+  match @stage {
+    :tasting(card) => {
+      @has_served = false
+      @stage = waiting_for(card)
+    }
+    :between_trays(next, _) => @stage = waiting_for(next)
+    :over => {}
+  }
 }
 
 // Brings up the next tray, if the keys have been quiet for long enough.

@@ -7,9 +7,13 @@ import ./trays { Card, Code, Cup }
 const strong = Style { bold: true }
 const faint = Style { dim: true }
 
-// The drawn cups need this much room, with a warning below them. With less, each is a line of text.
-const min_columns = 48
-const min_rows = 20
+// A tray's codes need this much room, with a warning below them. With less, no tray is served.
+const min_columns = 30
+const min_rows = 8
+
+// The drawn cups need this much. With less, each is a line of text.
+const roomy_columns = 48
+const roomy_rows = 20
 
 // The keys are letters, so that someone who types a cup's code doesn't choose another cup.
 table key_for(cup: Cup) -> Char {
@@ -28,12 +32,23 @@ pub fn show(edit booth: Booth, submit: fn(Card, Cup) -> Outcome) uses ui.View, C
 
   claim Booth.key_cup.calls.size <= 1
 
+  var has_room = false
   ui.with_size((columns, rows) => {
-    is_roomy = columns >= min_columns and rows >= min_rows
-    ui.column(height: :fill, () => page(booth, is_roomy))
+    has_room = columns >= min_columns and rows >= min_rows
+    is_roomy = columns >= roomy_columns and rows >= roomy_rows
+    if has_room {
+      ui.column(height: :fill, () => page(booth, is_roomy))
+    } else {
+      ui.text("Make this window larger.", align: :center)
+    }
   })
 
-  if keyed_cup() is some(cup) { booth.key_cup(cup, submit) }
+  if not has_room {
+    booth.hide_tray()
+  } else if keyed_cup() is some(cup) {
+    booth.key_cup(cup, submit)
+  }
+
   if booth.stage is :between_trays(_, _) and ui.every("quiet", tick_period) { booth.tick() }
   if ui.is_pressed(:char('q')) or ui.is_pressed(:char('Q')) { ui.quit() }
 }

@@ -1,4 +1,5 @@
 // A Session runs the view with no terminal.
+import system { FsError }
 import tasks
 import extra/tui
 
@@ -200,4 +201,31 @@ test "a key answers just when the whole tray is in sight" (steps: List<Step>) {
   screen.session.resize((30, 8))
   _ = screen.press("")
   expect shows_whole(screen.press("", after: 1s), card)
+}
+
+test "a window that's too small says so, and then brings back the same tray with no thanks" {
+  var screen = rig(:counted(second))
+  _ = screen.press("l")
+  expect screen.press("", after: 1s).contains("Tray 2")
+
+  screen.session.resize(each((29, 24), (80, 7)))
+  expect screen.press("l").trim() == "Make this window larger."
+  _ = screen.press("", after: 5s)
+
+  screen.session.resize((80, 24))
+  waiting = screen.press("l")
+  expect waiting.contains("A tray is coming up.") and not waiting.contains("Thank you")
+  expect screen.press("", after: 1s).contains("Tray 2") and screen.submitted == [(1, :left)]
+}
+
+test "the codes are whole in any window that takes an answer, above any warning" {
+  size = each((30, 8), (30, 9), (30, 24), (47, 8), (48, 19), (48, 20), (200, 8))
+  var screen = rig(:not_saved("{each(FsError.all)}"), size, with_long_codes)
+  expect shows_whole(screen.press("l"), with_long_codes)
+}
+
+test "Q closes a window that's too small" {
+  var screen = rig(:counted(second), (5, 2))
+  _ = screen.press("q")
+  expect screen.session.has_quit()
 }
