@@ -370,3 +370,20 @@ test "a key doesn't answer a tray whose codes don't fit in the window" with scen
     expect_answers("t", `["middle"]`)
   })
 }
+
+// As when fg is pasted with another command, and the l of "old" is waiting to be read. A simulated
+// program resumes at once after Ctrl-Z, so the text is typed just after that.
+test "what was typed while the screen was suspended doesn't answer its tray" with scenarios {
+  on_a_machine(() => {
+    expect run_command("new t").exit_code == 0
+    app = open_screen("t", "Tray 1")
+    app.type_text("\x1a")
+    wait(50ms)
+    app.type_text("cat old.txt\n")
+    wait(3s)
+    expect_answers("t", "[]")
+    press(app, "", "Tray 1")
+    press(app, "m", "Tray 2")
+    expect_answers("t", `["middle"]`)
+  })
+}
