@@ -387,3 +387,30 @@ test "what was typed while the screen was suspended doesn't answer its tray" wit
     expect_answers("t", `["middle"]`)
   })
 }
+
+test "whenever it's suspended, the screen comes back to the same tray, unanswered" with scenarios {
+  is_later_tray = each(false, true)
+  (moment, time_away) = (each(100ms, 900ms, 2s), each(0s, 5s))
+  on_a_machine(() => {
+    expect run_command("new t").exit_code == 0
+    app = open_screen("t", "A tray is coming up")
+    if is_later_tray {
+      press(app, "", "Tray 1")
+      app.type_text("m")
+    }
+
+    saved = if is_later_tray { `["middle"]` } else { "[]" }
+    wait(moment)
+    app.type_text("\x1a")
+    wait(10ms)
+    main_host().pause(time_away)
+    app.type_text("lmr")
+    wait(time_away + 500ms)
+    expect_answers("t", saved)
+
+    // Nobody is thanked for a tray that went unanswered.
+    if moment > 1s { expect not screen_of(app).contains("Thank you") }
+    press(app, "", "Tray {1 + Int(is_later_tray)}")
+    press(app, "r", "Tray {2 + Int(is_later_tray)}")
+  })
+}
