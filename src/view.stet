@@ -43,7 +43,8 @@ pub fn show(edit booth: Booth, submit: fn(Card, Cup) -> Outcome) uses ui.View, C
     }
   })
 
-  if not has_room {
+  is_suspending = sees_ctrl_z()
+  if is_suspending or not has_room {
     booth.hide_tray()
   } else if keyed_cup() is some(cup) {
     booth.key_cup(cup, submit)
@@ -51,6 +52,17 @@ pub fn show(edit booth: Booth, submit: fn(Card, Cup) -> Outcome) uses ui.View, C
 
   if booth.stage is :between_trays(_, _) and ui.every("quiet", tick_period) { booth.tick() }
   if ui.is_pressed(:char('q')) or ui.is_pressed(:char('Q')) { ui.quit() }
+}
+
+// This leaves the key to the library, which then hands the terminal back to the shell.
+fn sees_ctrl_z() -> Bool {
+  var is_seen = false
+  ui.intercept_keys(event => {
+    if event is :key(:char('z'), :ctrl) { is_seen = true }
+    false
+  })
+
+  is_seen
 }
 
 fn keyed_cup() -> Cup? {
