@@ -414,3 +414,23 @@ test "whenever it's suspended, the screen comes back to the same tray, unanswere
     press(app, "r", "Tray {2 + Int(is_later_tray)}")
   })
 }
+
+test "a screen that's stuck in a save doesn't hang another" with scenarios {
+  on_a_machine(() => {
+    expect run_command("new t").exit_code == 0
+    (stuck, other) = (open_screen("t", "Tray 1"), open_screen("t", "Tray 1"))
+    set_disk_fault(:slow(10m))
+    stuck.type_text("l")
+    wait(1s)
+    set_disk_fault(:ok)
+
+    other.type_text("r")
+    wait(10s)
+    expect screen_of(other).contains("it's busy") and screen_of(other).contains("Tray 1")
+    other.type_text("q")
+    expect other.wait_for_exit(5s) == 0
+
+    wait(10m)
+    expect_answers("t", `["left"]`)
+  })
+}
