@@ -77,6 +77,9 @@ pub fn load(path: Path) -> Comparison {
   decode(io.read(path))
 }
 
+// How long to wait for another screen's save. The screen reads no keys meanwhile, not even Ctrl-C.
+const max_wait = 3s
+
 // What became of an answer, and the tray that's waiting now, if any.
 pub data Receipt { was_counted: Bool, next: Card? }
 
@@ -92,7 +95,7 @@ pub fn record(path: Path, tasted: Card, cup: Cup) -> Receipt {
   }
 
   var receipt: Receipt? = none
-  io.update(path, contents => {
+  io.update(path, wait: max_wait, contents => {
     claim if succeeds {
       last with_answer(was, _, _) returned change and contents == was and result == change.contents
     }
