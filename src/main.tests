@@ -434,3 +434,21 @@ test "a screen that's stuck in a save doesn't hang another" with scenarios {
     expect_answers("t", `["left"]`)
   })
 }
+
+// The new file is in place when the second sync, that of its folder, fails.
+test "the screen doesn't deny saving an answer that's in the file" with scenarios {
+  on_a_machine(() => {
+    expect run_command("new t").exit_code == 0
+    app = open_screen("t", "Tray 1")
+    set_disk_fault(:error_after(1))
+    press(app, "l", "Fetch the organizer")
+    expect_answers("t", `["left"]`)
+    expect screen_of(app).contains("May not be saved")
+
+    // Keying it again makes sure of it, and it still counts once.
+    set_disk_fault(:ok)
+    press(app, "l", "Tray 2")
+    power_loss()
+    expect_answers("t", `["left"]`)
+  })
+}
