@@ -189,6 +189,12 @@ test "an answer that was thanked for outlasts a power cut" with scenarios {
   })
 }
 
+// How many of the answers that `taste_two_trays` keys are in the file, or none if it has others.
+fn saved_count() -> Int? {
+  saved = read_file("t") else panic("the file has gone")
+  ["[]", `["middle"]`, `["middle","right"]`].find_where(list => saved.contains(list))
+}
+
 // Keys M while the screen shows tray 1 and R while it shows tray 2, again if need be. Returns how
 // many trays the screen has moved on from.
 fn taste_two_trays(app: HostProcess) -> Int {
@@ -199,6 +205,11 @@ fn taste_two_trays(app: HostProcess) -> Int {
     if screen.contains("Thank you") { acknowledged = keyed }
     for tray, key in ["m", "r"] {
       if screen.contains("Tray {tray + 1}") {
+        // A warning has to allow for an answer that reached the file.
+        if screen.contains("Fetch the organizer") and saved_count() == tray + 1 {
+          expect screen.contains("May not be saved")
+        }
+
         (acknowledged, keyed) = (tray, tray + 1)
         app.type_text(key)
       }
@@ -216,8 +227,7 @@ test "whatever fails during a tasting, no acknowledged answer is lost or changed
     power_loss()
 
     // One more may have been saved, if the fault came before the taster was thanked.
-    saved = read_file("t") else panic("the file has gone")
-    count = ["[]", `["middle"]`, `["middle","right"]`].find_where(list => saved.contains(list))
+    count = saved_count()
     expect count == acknowledged or count == acknowledged + 1
 
     // Nothing that the fault left behind keeps the tasting from being finished.
