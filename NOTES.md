@@ -17,7 +17,7 @@
 - When the screen opens, and after an answer, the next tray comes up once L, M and R have been left alone for a second. Until then they answer nothing. If the program is frozen or suspended meanwhile, the second starts again.
 - After Ctrl-Z and `fg`, the tray that was up waits for the quiet second too.
 - A window of under 30 columns or 8 rows only asks to be made larger, and takes no answer. The same tray then comes up again, after the quiet second.
-- If an answer can't be saved, the screen says so and keeps the tray. It waits at most 3 seconds for another screen to finish saving.
+- If saving fails, the screen says that the answer may not be saved, and keeps the tray. If that answer did reach the file, it's the one that counts. A screen waits at most 3 seconds for another screen to finish saving.
 - If two screens show the same tray, the first answer counts, and the other taster is told that theirs didn't.
 - The closing screen is the same for every finding.
 - A limit that's reached on the last tray counts as reached, and so does one that's met exactly.

@@ -14,7 +14,8 @@ pub const tick_period = 100ms
 const max_tick_gap = 300ms
 
 // What became of an answer. `next` is the tray that's waiting now, or none if the tasting is over.
-pub type Outcome = counted(next: Card?) | already_answered(next: Card?) | not_saved(reason: Text)
+// A save that fails at its last step leaves the answer in the file, where it counts.
+pub type Outcome = counted(next: Card?) | already_answered(next: Card?) | save_failed(reason: Text)
 
 // A stretch of time in which the program has been reading keys, and has had none for a cup.
 pub type Quiet { since: MonotonicTime, last_tick: MonotonicTime }
@@ -42,12 +43,12 @@ pub fn Booth.key_cup(edit self, cup: Cup, submit: fn(Card, Cup) -> Outcome) {
   claim before send(card, keyed, _) { old @stage == :tasting(card) and keyed == cup }
   claim send.calls.size == Int(old @stage is :tasting(_))
 
-  // An answer that isn't saved keeps its tray. Any other leaves it for the one that's waiting now.
+  // A save that fails keeps its tray. Any other outcome leaves it for the one that's waiting now.
   claim every send returned outcome {
     match outcome {
       :counted(next) => is_waiting_for(@stage, next) and @warning.is_empty()
       :already_answered(next) => is_waiting_for(@stage, next) and not @warning.is_empty()
-      :not_saved(_) => @stage == old @stage and not @warning.is_empty()
+      :save_failed(_) => @stage == old @stage and not @warning.is_empty()
     }
   }
 
@@ -82,7 +83,8 @@ fn Booth.receive(edit self, outcome: Outcome) {
       @warning = "The last tray had been answered already, so that key wasn't counted."
       @move_on(next)
     }
-    :not_saved(reason) => @warning = "Not saved: {reason}. Fetch the organizer, then key it again."
+    :save_failed(reason) =>
+      @warning = "May not be saved: {reason}. Fetch the organizer, then key it again."
   }
 }
 

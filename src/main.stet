@@ -111,11 +111,11 @@ fn submit(path: Path, tasted: Card, cup: Cup) -> Outcome {
     :counted(next) => last store.record returned saved and saved.was_counted and saved.next == next
     :already_answered(next) =>
       last store.record returned saved and not saved.was_counted and saved.next == next
-    :not_saved(_) => store.record failed _
+    :save_failed(_) => store.record failed _
   }
 
   receipt = store.record(path, tasted, cup) catch e {
-    return :not_saved(match e {
+    return :save_failed(match e {
       io.Error(problem) => "{problem.reason}"
       // The details could quote a tea or a serving order.
       store.Damage(_) => "the comparison's file is damaged"

@@ -266,7 +266,7 @@ test "with a full disk the tray stays, until its answer can be saved" with scena
     expect run_command("new t").exit_code == 0
     app = open_screen("t", "Tray 1")
     set_disk_fault(:full)
-    press(app, "l", "Not saved")
+    press(app, "l", "May not be saved")
     expect screen_of(app).contains("Tray 1")
     set_disk_fault(:ok)
     press(app, "r", "Tray 2")

@@ -132,18 +132,18 @@ test "a key that's down as the screen opens answers nothing, and isn't thanked f
 }
 
 test "an answer that isn't saved keeps its tray, and can be keyed again" {
-  var screen = rig(:not_saved("the disk is full"))
+  var screen = rig(:save_failed("the disk is full"))
   refused = screen.press("m")
-  expect refused.contains("Tray 1") and refused.contains("Not saved: the disk is full")
+  expect refused.contains("Tray 1") and refused.contains("May not be saved: the disk is full")
   expect not refused.contains("Thank you")
 
   screen.outcome = :counted(second)
-  expect not screen.press("m").contains("Not saved")
+  expect not screen.press("m").contains("May not be saved")
   expect screen.submitted == [(1, :middle), (1, :middle)]
 }
 
 test "a warning is shown whole on a small screen" {
-  var screen = rig(:not_saved("no such file or folder"), (48, each(10..24)))
+  var screen = rig(:save_failed("no such file or folder"), (48, each(10..24)))
   expect screen.press("m").words().list().join(" ").contains("then key it again.")
 }
 
@@ -162,7 +162,7 @@ test "once it's over, only Q does anything" {
 }
 
 test "a screen of any size can be drawn" (columns: u8, rows: u8) {
-  var screen = rig(:not_saved("the disk is full"), (Int(columns), Int(rows)))
+  var screen = rig(:save_failed("the disk is full"), (Int(columns), Int(rows)))
   _ = screen.press("l")
 }
 
@@ -188,7 +188,7 @@ test "a key answers just when the whole tray is in sight" (steps: List<Step>) {
         seen = screen.press("")
       }
       :key(cup, was_saved) => {
-        screen.outcome = if was_saved { :counted(card) } else { :not_saved("the disk is full") }
+        screen.outcome = if was_saved { :counted(card) } else { :save_failed("the disk is full") }
         expected = if shows_whole(seen, card) { [(card.number, cup)] } else { List<(Int, Cup)>() }
         seen = screen.press(["l", "m", "r"][Int(cup)])
         expect replace(edit screen.submitted, []) == expected
@@ -220,7 +220,7 @@ test "a window that's too small says so, and then brings back the same tray with
 
 test "the codes are whole in any window that takes an answer, above any warning" {
   size = each((30, 8), (30, 9), (30, 24), (47, 8), (48, 19), (48, 20), (200, 8))
-  var screen = rig(:not_saved("{each(FsError.all)}"), size, with_long_codes)
+  var screen = rig(:save_failed("{each(FsError.all)}"), size, with_long_codes)
   expect shows_whole(screen.press("l"), with_long_codes)
 }
 
