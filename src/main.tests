@@ -462,3 +462,11 @@ test "the screen doesn't deny saving an answer that's in the file" with scenario
     expect_answers("t", `["left"]`)
   })
 }
+
+test "naming tea A as tea B is named by default is refused" with scenarios {
+  on_a_machine(() => {
+    refused = run_command(`new t --tea-a "New drying"`)
+    expect refused.exit_code == 2 and read_file("t") is none
+    expect refused.stderr.contains("different names")
+  })
+}
