@@ -5,6 +5,7 @@ import cli
 import io
 import screen_io { ScreenIo }
 import terminal
+import unicode { name_key }
 import extra/term_ui as ui
 import ./booth { Booth, Outcome }
 import ./comparison { Plan, TeaName }
@@ -56,6 +57,9 @@ claim before store.create(path, plan) {
       and is_as_asked(plan, setup)
   }
 }
+
+// Whoever pours a new comparison can tell from the sheet which tea is which.
+claim before store.create(_, plan) { name_key(plan.tea_a) != name_key(plan.tea_b) }
 
 spec fn is_as_asked(plan: Plan, setup: Setup) -> Bool {
   plan.tea_a == setup.tea_a
