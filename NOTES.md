@@ -22,6 +22,7 @@
 - The closing screen is the same for every finding.
 - A limit that's reached on the last tray counts as reached, and so does one that's met exactly.
 - A comparison that has run out of trays can't be extended, and `new` never replaces a file.
+- `new` refuses two teas of the same name, ignoring case and spaces at the ends. To compare a tea with itself, as a control, give it two names. A file that already has one name for both is still read.
 - Codes have three digits for up to 300 trays, and four above that. So that each cup has its own, a comparison has at most 3,000 trays.
 - Percentages have at most one decimal place. Each risk is above 0 and below 50, and `--noticing` is above 0 and below 100.
 - The exit code is 0 whatever the finding, 1 for trouble with the file or the terminal, 2 for a wrong command line, and 130 after Ctrl-C.

@@ -31,7 +31,7 @@ data Setup {
   noticing: Share = 30,             // seek a difference that this % of tasters would notice
   alpha: Risk = 5,                  // the % risk of finding a difference that isn't there
   beta: Risk = 10,                  // the % risk of ruling out one that is
-}
+} where name_key(tea_a) != name_key(tea_b), "the two teas need different names"
 
 Command is cli.Cli
 

@@ -142,8 +142,17 @@ test "an old sheet gives away neither the orders nor the codes of a new one" wit
 test "a setting that's out of range is refused" with scenarios {
   on_a_machine(() => {
     for setting in [
-      "--trays 0", "--trays 3001", "--alpha 0", "--alpha 50", "--alpha 0.05", "--beta 0",
-      "--beta 50", "--noticing 0", "--noticing 100", "--tea-a=",
+      "--trays 0",
+      "--trays 3001",
+      "--alpha 0",
+      "--alpha 50",
+      "--alpha 0.05",
+      "--beta 0",
+      "--beta 50",
+      "--noticing 0",
+      "--noticing 100",
+      "--tea-a=",
+      `--tea-a Rack --tea-b "rack "`,
     ] {
       expect run_command("new t {setting}").exit_code == 2 and read_file("t") is none
     }

@@ -75,3 +75,7 @@ test "an answer doesn't bring back a file that has gone" {
   expect record("tea.json", card, :left) fails io.Error { reason: :missing, .. }
   expect not io.exists("tea.json")
 }
+
+test "a file that has one name for both teas is still read" {
+  expect decode(two_trays.replace("Solar", "Rack")).plan.tea_b == "Rack"
+}
