@@ -178,6 +178,18 @@ fn print_report(path: Path) {
 }
 
 fn run(command: Command) -> u8 {
+  // Only `sheet` prints the sheet, and only `report` the report, each for the file that's named.
+  claim before print_sheet(path) {
+    command is :sheet(file) and path.display() == file.path().display()
+  }
+
+  claim before print_report(path) {
+    command is :report(file) and path.display() == file.path().display()
+  }
+
+  claim if succeeds and command is :sheet(_) { print_sheet returned _ }
+  claim if succeeds and command is :report(_) { print_report returned _ }
+
   match command {
     :new(file, setup) => prepare(file.path(), setup)
     :sheet(file) => print_sheet(file.path())

@@ -74,6 +74,7 @@ pub fn Lineup.draw(size: TrayCount, order_seed: u64, code_seed: u64) -> Lineup {
   claim before draw_orders(_, seed) { seed == order_seed }
   claim before draw_codes(_, seed) { seed == code_seed }
   claim last draw_orders returned orders and orders == result.orders
+  claim last draw_codes returned codes and codes == result.codes
 
   Lineup { orders: draw_orders(size, order_seed), codes: draw_codes(size, code_seed) }
 }
@@ -101,6 +102,7 @@ fn draw_run(edit rng: Rng) -> List<Order> {
 
 fn draw_codes(size: TrayCount, seed: u64) -> List<Code> {
   claim result.size == cups_per_tray * size and result.all_distinct(code => code)
+  claim random.new.calls.size == 1 and random.new(seed) called
 
   lowest = if size <= max_short_code_trays { 100 } else { 1000 }
   var rng = random.new(seed), codes = List<Code>()

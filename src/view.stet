@@ -32,6 +32,11 @@ pub fn show(edit booth: Booth, submit: fn(Card, Cup) -> Outcome) uses ui.View, C
 
   claim Booth.key_cup.calls.size <= 1
 
+  // No key answers a card unless it's drawn.
+  claim before Booth.key_cup(current, _, _) {
+    if current.stage is :tasting(card) { tray(card, _) called }
+  }
+
   var has_room = false
   ui.with_size((columns, rows) => {
     has_room = columns >= min_columns and rows >= min_rows
