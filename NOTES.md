@@ -15,7 +15,7 @@
 ## Other rules
 - An answer is final. There's no undo, and no way to skip a tray, so a taster who can't tell has to guess.
 - When the screen opens, and after an answer, the next tray comes up once L, M and R have been left alone for a second. Until then they answer nothing. If the program is frozen or suspended meanwhile, the second starts again.
-- After Ctrl-Z and `fg`, the tray that was up waits for the quiet second too.
+- After Ctrl-Z and `fg`, the tray that was up waits for the quiet second too. If the program is frozen in any other way, as by `kill -STOP`, that tray stays up, and a key that's pressed meanwhile answers it.
 - A window of under 30 columns or 8 rows only asks to be made larger, and takes no answer. The same tray then comes up again, after the quiet second.
 - If saving fails, the screen says that the answer may not be saved, and keeps the tray. If that answer did reach the file, it's the one that counts. A screen waits at most 3 seconds for another screen to finish saving.
 - If two screens show the same tray, the first answer counts, and the other taster is told that theirs didn't.

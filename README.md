@@ -31,6 +31,7 @@ The proofs take the claims of Stet's libraries as given. Most are about calls th
 
 **Preparing**
 - A comparison is created with the teas, tray count and limits that were read from the command line. Which option fills which setting, and the defaults, are only tested.
+- Its two teas have different names.
 - Its orders are drawn from a new random seed of 64 bits, and its codes from another. That the shuffles make good use of those is only tested.
 - Each complete run of six trays uses all six serving orders once, and no two cups share a code.
 - Every tray has two cups alike, and the one that's scored as odd is the other.
@@ -38,7 +39,7 @@ The proofs take the claims of Stet's libraries as given. Most are about calls th
 
 **Tasting**
 - The card that describes the waiting tray depends only on the codes and on how many trays have been answered, and not on the teas, the orders or the score.
-- The only card that the screen draws is the one that a key would answer, and a key submits it once. Between trays, and after the end, nothing is submitted. The proof stops at the card that's handed over for drawing, and starts again at the cup that a key was taken to mean.
+- The only card that the screen draws is the one that a key would answer, no key answers a card that isn't drawn, and a key submits it once. Between trays, and after the end, nothing is submitted. The proof stops at the card that's handed over for drawing, and starts again at the cup that a key was taken to mean.
 - The screen is told that an answer counted only once it's been saved. If saving fails, the screen keeps the tray.
 - An answer is accepted just when it's for the tray that's waiting. It's added once, and changes neither the plan nor an earlier answer.
 - A comparison ends exactly when its evidence, worked out with no rounding, is at or beyond a limit, or its trays have all been answered. Its finding is "difference" just when that's the upper limit, and no answer is taken afterward.
@@ -57,11 +58,13 @@ Each time a file is read, it's refused if a run is unbalanced, two cups share a 
 
 ## What's only tested
 
-- That the screen shows the card's codes in order, that the letter shown with a code chooses that cup, and that no cup's label stands out. Those tests go down to 30 columns by 8 rows.
+- That the screen shows the card's codes in order, that the letter shown with a code chooses that cup, and that no cup's label stands out.
+- That a key answers just when the tray's number and codes are shown whole, which takes 30 columns by 8 rows.
 - That the screen, with its warnings, shows nothing else of a comparison, and looks the same for every finding.
-- That the next tray does come up, and that it isn't answered by a key that's held, typed before the screen opened, or pressed while the program was frozen.
+- That the next tray does come up, and that it isn't answered by a key that's held, typed before the screen opened or during Ctrl-Z, or pressed while the program was frozen between trays.
 - That orders are drawn evenly, and that one run doesn't foretell another.
 - The sheet's heading and totals, the report below its first line, and the chances from `new`.
 - That saving and loading succeed on a working disk, and that no acknowledged answer is lost to a kill, a power cut, a full, slow or failing disk, or a second screen on the same file.
+- That a warning allows for an answer that did reach the file, and that a screen that's stuck in a save doesn't hang another.
 
 Nothing stops someone who can open the file from reading the teas, or editing it into another valid comparison.
