@@ -1,8 +1,10 @@
 # Notes
 
 ## Open questions about the spec
+- **Must the risk of a false difference hold however tasters guess?** The test supposes that answers are independent, but in a balanced run each cup is odd just twice. So tasters who notice nothing and key L, M and R in turn find a difference 6.0% of the time at the defaults, and 6.6% with 300 trays, against an `--alpha` of 5. The program uses Wald's usual limits. The alternative is a higher upper limit, set for the worst way of guessing, which would take more trays.
 - **What does the report say at the lower evidence limit?** The spec names two findings, "a difference was found" and "more tasting is needed", but it has evidence *limits*. Answers that reach the lower one favor guessing, so the report gives a third finding: no difference of the size that was sought. "More tasting is needed" is for trays that ran out between the limits.
 - **May a comparison stop partway through a run of six?** It does, at the very answer that reaches a limit, since the spec asks for balance only in each *complete* run.
+- **Are tasters left alone with the computer?** The program supposes not. Q hands the organizer's shell to whoever presses it, and the comparison's file has the teas and answers in plain text, with the usual permissions. The alternative is a passphrase, both to close the screen and to read the file.
 
 ## Rules that must always hold
 1. Every tray has two cups of one tea and one of the other, and each complete run of six trays uses all six serving orders once.

@@ -23,7 +23,7 @@ Runs a blind triangle test of two teas. Each tray has three coded cups, two alik
 | `--alpha` | 5 | The risk, in percent, of finding a difference that isn't there |
 | `--beta` | 10 | The risk, in percent, of ruling out one that is |
 
-The test is Wald's sequential probability ratio test. With `--noticing` as a fraction d, the evidence starts at 1, and is multiplied by 1 + 2d for a right answer and by 1 − d for a wrong one. Its limits are (1 − β)/α and β/(1 − α). Those only approximate the two risks, so go by the chances that `new` prints, which suppose that answers are independent.
+The test is Wald's sequential probability ratio test. With `--noticing` as a fraction d, the evidence starts at 1, and is multiplied by 1 + 2d for a right answer and by 1 − d for a wrong one. Its limits are (1 − β)/α and β/(1 − α). Those only approximate the two risks, so go by the chances that `new` prints, which suppose that answers are independent. They aren't if tasters spread their guesses on purpose, since the trays are balanced too. At the defaults, someone who just keys L, M and R in turn finds a difference 6.0% of the time, where `new` prints 3.80%. So ask tasters to judge each tray by itself.
 
 ## What's proved
 
