@@ -1,30 +1,43 @@
 # Notes
 
 ## Open questions about the spec
-- **Must the risk of a false difference hold however tasters guess?** The test supposes that answers are independent, but in a balanced run each cup is odd just twice. So tasters who notice nothing and key L, M and R in turn find a difference 6.0% of the time at the defaults, and 6.6% with 300 trays, against an `--alpha` of 5. The program uses Wald's usual limits. The alternative is a higher upper limit, set for the worst way of guessing, which would take more trays.
-- **What does the report say at the lower evidence limit?** The spec names two findings, "a difference was found" and "more tasting is needed", but it has evidence *limits*. Answers that reach the lower one favor guessing, so the report gives a third finding: no difference of the size that was sought. "More tasting is needed" is for trays that ran out between the limits.
-- **May a comparison stop partway through a run of six?** It does, at the very answer that reaches a limit, since the spec asks for balance only in each *complete* run.
-- **Are tasters left alone with the computer?** The program supposes not. Q hands the organizer's shell to whoever presses it, and the comparison's file has the teas and answers in plain text, with the usual permissions. The alternative is a passphrase, both to close the screen and to read the file.
+- **What if a taster leaves for good, and the others have all had their share?** `--each` is fixed with the panel, so the trays that are left can't be answered, and the comparison stays open with its score hidden. The program keeps to the share. The alternative is a way to end such a comparison as "more tasting is needed".
+- **Should a panel's screen show the end before anyone asks for a tray?** It follows the ticket to the letter: it opens on the list even after the end, and returns there even from the answer that ends the comparison. The closing screen comes up at the next name that's chosen, or cup that's keyed.
 
 ## Rules that must always hold
 1. Every tray has two cups of one tea and one of the other, and each complete run of six trays uses all six serving orders once.
 2. The pouring sheet and the scoring agree on which cup is odd, and no two cups share a code.
-3. The tasting screen never reveals a tea or the running result.
-4. A comparison stops at the first answer that reaches an evidence limit, or at its tray count, and at no other time. Neither changes once it has been prepared.
+3. The tasting screen never reveals a tea or the running result. No screen, and no open report, reveals anyone's score.
+4. A comparison stops at the first answer, in tray order, that reaches an evidence limit, or once all its trays are answered, and at no other time. Its limits, tray count and panel don't change once it has been prepared.
 5. An answer that the screen has acknowledged is never lost or changed, and it counts once, for the tray that the taster saw.
 6. The report says that a difference was found only if the answers reached the upper limit.
+7. No tray is held by two tasters, nobody holds two or exceeds their share, and an answer is recorded only for its tray's holder.
+8. In whatever order answers arrive, the finding and the tray where it's reached are those of the same answers given one by one in tray order.
 
 ## Other rules
 - An answer is final. There's no undo, and no way to skip a tray, so a taster who can't tell has to guess.
-- When the screen opens, and after an answer, the next tray comes up once L, M and R have been left alone for a second. Until then they answer nothing. If the program is frozen or suspended meanwhile, the second starts again.
+- When the screen opens and after an answer, or with a panel when a name is chosen, the next tray comes up once L, M and R have been left alone for a second. Until then they answer nothing. If the program is frozen or suspended meanwhile, the second starts again.
 - After Ctrl-Z and `fg`, the tray that was up waits for the quiet second too. If the program is frozen in any other way, as by `kill -STOP`, that tray stays up, and a key that's pressed meanwhile answers it.
-- A window of under 30 columns or 8 rows only asks to be made larger, and takes no answer. The same tray then comes up again, after the quiet second.
+- A window of under 30 columns or 8 rows only asks to be made larger, and takes no answer or name. The same tray then comes up again, after the quiet second.
 - If saving fails, the screen says that the answer may not be saved, and keeps the tray. If that answer did reach the file, it's the one that counts. A screen waits at most 3 seconds for another screen to finish saving.
 - If two screens show the same tray, the first answer counts, and the other taster is told that theirs didn't.
 - The closing screen is the same for every finding.
+- A comparison may stop partway through a run of six.
+- Tasters aren't left alone with the computer, so there's no passphrase, and anyone can choose any name.
 - A limit that's reached on the last tray counts as reached, and so does one that's met exactly.
 - A comparison that has run out of trays can't be extended, and `new` never replaces a file.
 - `new` refuses two teas of the same name, ignoring case and spaces at the ends. To compare a tea with itself, as a control, give it two names. A file that already has one name for both is still read.
 - Codes have three digits for up to 300 trays, and four above that. So that each cup has its own, a comparison has at most 3,000 trays.
 - Percentages have at most one decimal place. Each risk is above 0 and below 50, and `--noticing` is above 0 and below 100.
-- The exit code is 0 whatever the finding, 1 for trouble with the file or the terminal, 2 for a wrong command line, and 130 after Ctrl-C.
+- The exit code is 0 whatever the finding, 1 for trouble with the file or the terminal or for a refused `release`, 2 for a wrong command line, and 130 after Ctrl-C.
+
+With a panel:
+- A panel has 2 to 40 names, all different, ignoring case. Each is trimmed, and has 1 to 20 printable characters, counted as a reader sees them. `--each` needs a panel whose shares add up to the tray count or more.
+- A taster who holds a tray gets it again, and anyone else gets the lowest one that's neither answered nor held. Someone who has had their share is told that, even if no tray is free either.
+- A tray stays its holder's until it's answered or released, whatever becomes of the screen. A released tray keeps its codes and order, and uses none of their share.
+- A key from someone who no longer holds the tray isn't counted, and their screen says so and returns to the list. If they've taken that same tray again, a key on either screen counts.
+- The list stays on the name that was last chosen. Its thanks or warning stays until the next name is picked out or chosen.
+- After the end, no tray is handed out or released. A cup that's keyed then brings the closing screen, which adds that the key wasn't counted.
+- Answers that were saved for trays after the one where it ended are kept, and never weighed. The final report lists them apart, and they're in nobody's score.
+- An open report counts every saved answer, weighed or not. It lists each unanswered tray that has an answered one after it, with its holder, or as held by nobody.
+- If saving fails as a name is chosen, the screen says so and stays on the list. That tray may be held all the same, and a `release` that fails in its save may have freed one. The report shows which.
