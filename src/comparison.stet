@@ -1,5 +1,6 @@
 // One comparison of two teas: what was fixed before it began, and the answers so far.
 import ./evidence { Evidence, Limits, wald_limit }
+import ./panel { Panel }
 import ./trays { Card, Cup, Lineup }
 
 pub type TeaName = Text where is_name(it), "must be one line of text, and not blank"
@@ -8,7 +9,13 @@ fn is_name(text: Str) -> Bool {
   not text.is_blank() and not text.char_list().any(char => char < ' ' or char.is_unsafe_to_print())
 }
 
-pub data Plan { tea_a: TeaName, tea_b: TeaName, limits: Limits, lineup: Lineup }
+pub data Plan {
+  tea_a: TeaName,
+  tea_b: TeaName,
+  limits: Limits,
+  lineup: Lineup,
+  panel: Panel? = none,
+}
 
 // Why a comparison has ended.
 pub type Finding = difference | no_difference | out_of_trays

@@ -11,6 +11,7 @@ import ./booth { Booth, Outcome }
 import ./comparison { Plan, TeaName }
 import ./evidence { Limits, Risk, Share }
 import ./outlook
+import ./panel { Allowance, Panel, parse_names }
 import ./report
 import ./sheet
 import ./store
@@ -31,7 +32,21 @@ data Setup {
   noticing: Share = 30,             // seek a difference that this % of tasters would notice
   alpha: Risk = 5,                  // the % risk of finding a difference that isn't there
   beta: Risk = 10,                  // the % risk of ruling out one that is
-} where name_key(tea_a) != name_key(tea_b), "the two teas need different names"
+  panel: NameList?,                 // the tasters' names, with commas between them
+  max_each: Allowance?,             // the most trays that one of the panel may answer
+}
+  where name_key(tea_a) != name_key(tea_b), "the two teas need different names",
+    max_each is none or panel is not none, "--each needs a --panel",
+    panel_of(panel, max_each)?.can_answer(trays) != false,
+    "--each times the panel's size must be at least --trays"
+
+type NameList = Text
+  where parse_names(it) is not none,
+    "must be 2 to 40 different names, each of 1 to 20 printable characters"
+
+fn panel_of(list: NameList?, max_each: Allowance?) -> Panel? {
+  Panel { names: try parse_names(try list), max_each }
+}
 
 Command is cli.Cli
 
@@ -40,7 +55,9 @@ Setup is cli.Cli {
   tea_b as "--tea-b NAME",
   noticing as "--noticing PERCENT",
   alpha as "--alpha PERCENT",
-  beta as "--beta PERCENT"
+  beta as "--beta PERCENT",
+  panel as "--panel NAMES",
+  max_each as "--each N"
 }
 
 // No file is written except to create a comparison or to add an answer.
@@ -68,6 +85,7 @@ spec fn is_as_asked(plan: Plan, setup: Setup) -> Bool {
     and plan.limits.noticing == setup.noticing
     and plan.limits.alpha == setup.alpha
     and plan.limits.beta == setup.beta
+    and plan.panel == panel_of(setup.panel, setup.max_each)
 }
 
 // How long the program has to finish after a signal such as SIGTERM.
@@ -95,6 +113,7 @@ fn prepare(path: Path, setup: Setup) {
     tea_b: setup.tea_b,
     limits: Limits { alpha: setup.alpha, beta: setup.beta, noticing: setup.noticing },
     lineup: Lineup.draw(setup.trays, fresh_seed(), fresh_seed()),
+    panel: panel_of(setup.panel, setup.max_each),
   }
 
   store.create(path, plan)

@@ -479,3 +479,31 @@ test "naming tea A as tea B is named by default is refused" with scenarios {
     expect refused.stderr.contains("different names")
   })
 }
+
+test "the sheet's heading gives the panel and its share" with scenarios {
+  (setting, share) = each(
+    ("--each 4", "Each taster may answer at most 4 trays."),
+    ("", "There's no limit to how many trays each taster may answer."),
+  )
+  on_a_machine(() => {
+    expect run_command(`new t --panel "Chen, Asha ,Ben" --trays 12 ` + setting).exit_code == 0
+    expect run_command("sheet t").stdout.contains("one).\nPanel: Chen, Asha, Ben\n{share}\n\nLabel")
+  })
+}
+
+test "a panel or a share that won't do is refused" with scenarios {
+  on_a_machine(() => {
+    for (setting, reason) in [
+      (`--panel "Asha"`, "2 to 40 different names"),
+      (`--panel "Asha,,Ben"`, "2 to 40 different names"),
+      (`--panel "Asha, asha"`, "2 to 40 different names"),
+      ("--panel=", "2 to 40 different names"),
+      ("--each 60", "needs a --panel"),
+      (`--panel "Asha,Ben,Chen" --trays 12 --each 3`, "at least --trays"),
+      (`--panel "Asha,Ben,Chen" --each 0`, "--each"),
+    ] {
+      refused = run_command("new t {setting}")
+      expect refused.exit_code == 2 and refused.stderr.contains(reason) and read_file("t") is none
+    }
+  })
+}

@@ -1,5 +1,6 @@
 // The pouring sheet, for whoever fills the cups. It never shows an answer.
 import ./comparison { Plan }
+import ./panel { Panel }
 import ./trays { Card, Cup, Lineup, Tea, trays_per_run }
 
 // The teas and the settings that were fixed in advance.
@@ -9,8 +10,17 @@ pub fn plan_summary(plan: Plan) -> Text {
     Tea B: {plan.tea_b}
     Seeking a difference that {plan.limits.noticing}% of tasters would notice, in at most {plan.lineup.size().with_noun("tray", "trays")}.
     Limits set for risks of {plan.limits.alpha}% (a false difference) and {plan.limits.beta}% (a missed one).
-
+    {if plan.panel is some(panel) { panel_summary(panel) } else { "" }}
     """
+}
+
+fn panel_summary(panel: Panel) -> Text {
+  share = match panel.max_each {
+    some(most) => "Each taster may answer at most {most.with_noun("tray", "trays")}."
+    none => "There's no limit to how many trays each taster may answer."
+  }
+
+  "Panel: {panel.names.join(", ")}\n{share}\n"
 }
 
 pub fn pouring_sheet(plan: Plan) -> Text {
