@@ -1,6 +1,7 @@
 // One comparison of two teas: what was fixed before it began, and the answers so far.
 import ./evidence { Evidence, Limits, wald_limit }
-import ./panel { Panel }
+import ./panel { Panel, TasterName }
+import ./rota { Refusal, Rota, Turn, is_due, refusal }
 import ./trays { Card, Cup, Lineup }
 
 pub type TeaName = Text where is_name(it), "must be one line of text, and not blank"
@@ -22,21 +23,32 @@ pub type Finding = difference | no_difference | out_of_trays
 
 pub type Comparison {
   pub readonly plan: Plan,
-  // The cup that was keyed for each tray, in the order of serving.
+  // The cup that was keyed for each tray that has been weighed, in tray order.
   pub readonly answers: List<Cup>,
   pub readonly evidence: Evidence,
+  // With a panel, this has each tray's taster, and every answer, whether or not it's been weighed.
+  pub readonly rota: Rota?,
 }
   claim @answers.size <= @plan.lineup.orders.size
   claim @evidence.limits == @plan.limits
   claim @evidence.right == right_among(@plan, @answers)
   claim @evidence.right + @evidence.wrong == @answers.size
-  // No answer was taken after the comparison should have stopped.
+  claim @rota?.panel == @plan.panel
+  claim if @rota is some(rota) { is_weighed_in_order(@plan, @answers, rota.turns) }
+  // No answer was weighed after the comparison should have stopped.
   claim every count in 0..@answers.size { finding_after(@plan, @answers[..count]) is none }
   // The plan is fixed, and so is each answer once it's given.
   claim every method {
     @plan == old @plan
       and @answers.size >= (old @answers).size
       and @answers[..(old @answers).size] == old @answers
+  }
+  claim every method {
+    if old @rota is some(before) and @rota is some(after) {
+      every tray, turn in before.turns {
+        if turn is :answered(_, _) { after.turns.get(tray) == turn }
+      }
+    }
   }
 
 spec fn right_among(plan: Plan, answers: [Cup]) -> Int {
@@ -58,27 +70,43 @@ spec fn finding_after(plan: Plan, answers: [Cup]) -> Finding? {
   if answers.size == plan.lineup.orders.size { :out_of_trays } else { none }
 }
 
+// Answers are weighed in tray order, until one is missing or the comparison ends.
+spec fn is_weighed_in_order(plan: Plan, answers: [Cup], turns: [Turn]) -> Bool {
+  answers.size <= turns.size
+    and turns.size == plan.lineup.orders.size
+    and (every tray, cup in answers { turns[tray].cup() == cup })
+    and (finding_after(plan, answers) is not none or turns[answers.size].cup() is none)
+}
+
 pub fn Comparison.new(plan: Plan) -> Comparison {
   claim result.plan == plan and result.answers.is_empty()
+  claim if result.rota is some(rota) {
+    every turn in rota.turns { turn is :free }
+  }
 
   // There's always a first tray to taste.
   claim result.finding() is none
 
-  Comparison { plan, answers: [], evidence: Evidence.new(plan.limits) }
+  rota = plan.panel.map(panel => Rota.new(panel, plan.lineup.size()))
+  Comparison { plan, answers: [], evidence: Evidence.new(plan.limits), rota }
 }
 
 // Returns none while the comparison is still open.
 pub fn Comparison.finding(self) -> Finding? {
   claim result == finding_after(@plan, @answers)
 
-  match @evidence.limit_reached() {
+  finding_from(@plan, @evidence)
+}
+
+fn finding_from(plan: Plan, evidence: Evidence) -> Finding? {
+  match evidence.limit_reached() {
     some(:upper) => :difference
     some(:lower) => :no_difference
-    none => if @answers.size == @plan.lineup.size() { :out_of_trays } else { none }
+    none => if evidence.right + evidence.wrong == plan.lineup.size() { :out_of_trays } else { none }
   }
 }
 
-// Returns the tray that's waiting for an answer, or none if the comparison has ended.
+// Returns the first tray that's waiting for an answer, or none if the comparison has ended.
 pub fn Comparison.next_card(self) -> Card? {
   claim (result is none) == (finding_after(@plan, @answers) is not none)
   claim if result is some(card) { card == @plan.lineup.card(@answers.size) }
@@ -86,19 +114,121 @@ pub fn Comparison.next_card(self) -> Card? {
   if @finding() is none { @plan.lineup.card(@answers.size) } else { none }
 }
 
-// Records the cup that a taster chose from the tray `tasted`. Returns false if that isn't the tray
-// that's waiting, as when another screen has answered it.
+// Returns the tray that this taster may answer now. Only a panel's tasters have names.
+pub fn Comparison.card_for(self, taster: TasterName?) -> Card? {
+  claim if @rota is some(rota) and taster is some(name) {
+    (result is not none) == (@finding() is none and rota.turns.has(:held(name)))
+      and if result is some(card) {
+        rota.turns.get(card.number - 1) == :held(name) and is_card_of(card, @plan.lineup, name)
+      }
+  } else {
+    result == if @rota is none and taster is none { @next_card() } else { none }
+  }
+
+  rota = @rota else return if taster is none { @next_card() } else { none }
+  if @finding() is not none { return none }
+  Card { ..@plan.lineup.card(try rota.held_by(try taster)), holder: taster }
+}
+
+// Whether the card has this holder, and the codes that the sheet gives for its number.
+spec fn is_card_of(card: Card, lineup: Lineup, holder: TasterName) -> Bool {
+  1 <= card.number <= lineup.orders.size
+    and card.codes == lineup.card(card.number - 1).codes
+    and card.holder == holder
+}
+
+// Records the cup that a taster chose from the tray `tasted`. Returns false if they may not answer
+// that tray now, as when another screen has answered it, or it has been released.
 pub fn Comparison.answer(edit self, tasted: Card, cup: Cup) -> Bool {
-  claim result == ((old self).next_card() == tasted)
-  claim @answers == if result { old @answers + [cup] } else { old @answers }
+  claim result == ((old self).card_for(tasted.holder) == tasted)
+  claim if result { adds_answer(old self, self, tasted, cup) } else { self == old self }
 
-  // The answer is scored against the tray that was tasted, which can't be answered again.
-  claim if result { tasted.number == @answers.size and @next_card() != tasted }
+  // The tray that was tasted can't be answered again.
+  claim if result { @card_for(tasted.holder) != tasted }
 
-  if @next_card() != tasted { return false }
-  @evidence = @evidence.after(cup == @plan.lineup.orders[@answers.size].odd_cup)
-  @answers.push(cup)
+  // With a panel, it's only ever the holder's answer, and never one that comes after the end.
+  claim if result and old @rota is some(rota) {
+    tasted.holder is some(name) and rota.turns.get(tasted.number - 1) == :held(name)
+  }
+
+  claim if result { (old self).finding() is none }
+
+  if @card_for(tasted.holder) != tasted { return false }
+  if edit @rota is some(rota) and tasted.holder is some(holder) {
+    rota.answer(holder, tasted.number - 1, cup)
+    weigh_waiting(@plan, rota.turns, edit @answers, edit @evidence)
+  } else {
+    weigh(@plan, cup, edit @answers, edit @evidence)
+  }
+
   true
+}
+
+// Whether `now` is `was` with just this answer added, for the tray that was tasted. With a panel,
+// what's weighed follows from the rota.
+pub spec fn adds_answer(was: Comparison, now: Comparison, tasted: Card, cup: Cup) -> Bool {
+  now.plan == was.plan
+    and if tasted.holder is some(name) {
+      changes_turn(was, now, tasted.number - 1, :answered(name, cup))
+    } else {
+      now.rota is none and now.answers == was.answers + [cup] and now.answers.size == tasted.number
+    }
+}
+
+// Whether `now` has this turn for the tray, and is otherwise on the same plan and rota as `was`.
+pub spec fn changes_turn(was: Comparison, now: Comparison, tray: Int, turn: Turn) -> Bool {
+  now.plan == was.plan
+    and was.rota is some(before)
+    and now.rota is some(after)
+    and 0 <= tray < before.turns.size
+    and after.turns == before.turns.with_item_at(tray, turn)
+}
+
+// Scores the cup against the first tray that hasn't been weighed.
+fn weigh(plan: Plan, cup: Cup, edit answers: List<Cup>, edit evidence: Evidence) {
+  evidence = evidence.after(cup == plan.lineup.orders[answers.size].odd_cup)
+  answers.push(cup)
+}
+
+// Weighs each answer that no earlier tray is keeping waiting, and stops if the comparison ends.
+fn weigh_waiting(plan: Plan, turns: [Turn], edit answers: List<Cup>, edit evidence: Evidence) {
+  while finding_from(plan, evidence) is none and turns[answers.size].cup() is some(cup) {
+    weigh(plan, cup, edit answers, edit evidence)
+  }
+}
+
+// What a taster gets for choosing their name.
+pub type Offer = tray(Card) | refused(Refusal) | over
+
+// Gives the taster the tray that they hold, or else the lowest that's free.
+pub fn Comparison.hand_out(edit self, taster: TasterName) -> Offer {
+  claim makes_offer(old self, self, taster, result)
+
+  // The tray that's handed out is one that the taster can answer.
+  claim if result is :tray(card) { @card_for(taster) == card }
+
+  if @finding() is not none { return :over }
+  edit rota = @rota else return :refused(:not_on_panel)
+  tray = rota.hand_out(taster) catch reason { return :refused(reason) }
+  :tray(Card { ..@plan.lineup.card(tray), holder: taster })
+}
+
+// Whether this is the offer that the taster was due, and `now` is `was` with just that tray held.
+pub spec fn makes_offer(
+  was: Comparison,
+  now: Comparison,
+  taster: TasterName,
+  offer: Offer,
+) -> Bool {
+  if finding_after(was.plan, was.answers) is not none { return offer is :over and now == was }
+  rota = was.rota else return offer == :refused(:not_on_panel) and now == was
+  if refusal(rota, taster) is some(reason) { return offer == :refused(reason) and now == was }
+
+  offer is :tray(card)
+    and is_card_of(card, was.plan.lineup, taster)
+    and is_due(rota.turns, taster, card.number - 1)
+    and changes_turn(was, now, card.number - 1, :held(taster))
+    and now.answers == was.answers
 }
 
 // Two open comparisons that have reached the same tray of the same codes show the same card,

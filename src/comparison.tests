@@ -1,4 +1,4 @@
-import ./samples { prepared, tasted }
+import ./samples { prepared, take_tray, taste_as, tasted, with_panel }
 
 test "it stops at either limit, even partway through a run" {
   expect tasted(prepared(60), "++++++").finding() is none
@@ -34,4 +34,49 @@ test "at the usual limits, always keying the same cup never finds a difference" 
   var comparison = prepared(60, seed)
   while comparison.next_card() is some(card) { expect comparison.answer(card, favorite) }
   expect comparison.finding() == :no_difference
+}
+
+test "a panel's answers wait for every earlier tray" {
+  var open = with_panel()
+  _ = take_tray(edit open, "Asha")
+  taste_as(edit open, "Ben", "+++++")
+  expect open.answers.is_empty() and take_tray(edit open, "Chen").number == 7
+
+  taste_as(edit open, "Asha", "-")
+  expect open.finding() is none and open.evidence.ratio() == 16.0
+  taste_as(edit open, "Chen", "+")
+  expect open.finding() == :difference and open.answers.size == 7
+}
+
+test "answers after the tray that reaches a limit are kept, but not weighed" {
+  var comparison = with_panel()
+  _ = take_tray(edit comparison, "Asha")
+  taste_as(edit comparison, "Ben", "---++")
+  late = take_tray(edit comparison, "Chen")
+  taste_as(edit comparison, "Asha", "-")
+  expect comparison.finding() == :no_difference and comparison.answers.size == 4
+  expect comparison.rota?.turns.count(turn => turn.cup() is not none) == 6
+
+  ended = copy comparison
+  expect not comparison.answer(late, :left)
+  expect comparison.hand_out(each("Asha", "Chen")) == :over and comparison == ended
+}
+
+test "only its holder can answer a panel's tray, and only once" {
+  var open = with_panel()
+  (card, _) = (take_tray(edit open, "Asha"), take_tray(edit open, "Ben"))
+  for holder in [Card { ..card, holder: "Ben" }, Card { ..card, holder: "Chen" }] {
+    expect not open.answer(holder, :right)
+  }
+
+  expect not open.answer(Card { ..card, holder: none }, :right)
+  expect not open.answer(Card { ..card, codes: [100, 101, 102] }, :right)
+  expect open.answer(card, :left) and not open.answer(card, :right)
+  expect open.answers == [:left]
+}
+
+test "with no panel, nobody has a name" {
+  var open = prepared(6)
+  expect open.hand_out("Asha") == :refused(:not_on_panel)
+  expect not open.answer(Card { ..open.plan.lineup.card(0), holder: "Asha" }, :left)
 }

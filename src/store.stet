@@ -114,7 +114,7 @@ data Change { contents: List<u8>, receipt: Receipt }
 fn with_answer(contents: [u8], tasted: Card, cup: Cup) -> Change {
   claim if succeeds { decode(contents) returns _ }
   claim if decode(contents) returns was {
-    is_waiting = was.next_card() == tasted
+    is_waiting = was.card_for(tasted.holder) == tasted
     succeeds
       and result.receipt.was_counted == is_waiting
       and holds(

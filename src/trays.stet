@@ -1,6 +1,7 @@
 // Serving orders, cup codes, and the lineup of trays that a comparison will serve.
 import json { Json }
 import random { Rng }
+import ./panel { TasterName }
 
 pub const cups_per_tray = 3
 pub const trays_per_run = 6
@@ -130,12 +131,12 @@ pub fn Lineup.code(self, tray: Size, cup: Cup) -> Code {
   @codes[cups_per_tray * tray + Int(cup)]
 }
 
-// All that a taster may know about a tray. Its number counts from 1.
-pub data Card { number: Int, codes: [Code; 3] }
+// All that a taster may know about a tray. Its number counts from 1. Only a panel's has a holder.
+pub data Card { number: Int, codes: [Code; 3], holder: TasterName? = none }
 
 pub fn Lineup.card(self, tray: Size) -> Card {
   require tray < @orders.size
-  claim result.number == tray + 1
+  claim result.number == tray + 1 and result.holder is none
   claim result.codes[..] == @codes[3 * tray..3 * tray + 3]
 
   // The code that a taster picks out is that of the cup that's scored.
