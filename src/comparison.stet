@@ -1,4 +1,5 @@
 // One comparison of two teas: what was fixed before it began, and the answers so far.
+import unicode { name_key }
 import ./evidence { Evidence, Limits, wald_limit }
 import ./panel { Panel, TasterName }
 import ./rota { Refusal, Rota, Turn, is_due, refusal }
@@ -229,6 +230,51 @@ pub spec fn makes_offer(
     and is_due(rota.turns, taster, card.number - 1)
     and changes_turn(was, now, card.number - 1, :held(taster))
     and now.answers == was.answers
+}
+
+// Why a tray wasn't released.
+pub type NotReleased = no_panel | has_ended | unknown_name | holds_nothing
+
+pub NotReleased is Shown {
+  fn text(self) -> LogLine {
+    match self {
+      :no_panel => "that comparison has no panel"
+      :has_ended => "that comparison has ended"
+      :unknown_name => "nobody on the panel has that name"
+      :holds_nothing => "that taster holds no tray"
+    }
+  }
+}
+
+// Frees the tray of the taster who has this name, in any case, and returns its number.
+pub fn Comparison.release(edit self, name: Str) -> Int {
+  claim succeeds == can_release(old self, name)
+  claim if succeeds { releases(old self, self, name, result) } else { self == old self }
+
+  has_ended = @finding() is not none
+  edit rota = @rota else fail NotReleased.no_panel
+  if has_ended { fail NotReleased.has_ended }
+  taster = rota.panel.find(name) else fail NotReleased.unknown_name
+  tray = rota.release(taster) else fail NotReleased.holds_nothing
+  tray + 1
+}
+
+pub spec fn can_release(was: Comparison, name: Str) -> Bool {
+  finding_after(was.plan, was.answers) is none
+    and was.rota is some(rota)
+    and any turn in rota.turns { is_held_by(turn, name) }
+}
+
+// Whether `now` is `was` with just the tray of this number freed, which that taster held.
+pub spec fn releases(was: Comparison, now: Comparison, name: Str, number: Int) -> Bool {
+  changes_turn(was, now, number - 1, :free)
+    and was.rota is some(rota)
+    and is_held_by(rota.turns[number - 1], name)
+    and now.answers == was.answers
+}
+
+spec fn is_held_by(turn: Turn, name: Str) -> Bool {
+  turn is :held(holder) and name_key(holder) == name_key(name)
 }
 
 // Two open comparisons that have reached the same tray of the same codes show the same card,

@@ -1,4 +1,5 @@
-import ./samples { prepared, take_tray, taste_as, tasted, with_panel }
+import random
+import ./samples { cup_for, doubling, prepared, take_tray, taste_as, tasted, with_panel }
 
 test "it stops at either limit, even partway through a run" {
   expect tasted(prepared(60), "++++++").finding() is none
@@ -79,4 +80,114 @@ test "with no panel, nobody has a name" {
   var open = prepared(6)
   expect open.hand_out("Asha") == :refused(:not_on_panel)
   expect not open.answer(Card { ..open.plan.lineup.card(0), holder: "Asha" }, :left)
+}
+
+test "a released tray keeps its codes, and takes no answer from its last holder" {
+  var open = with_panel()
+  card = take_tray(edit open, "Asha")
+  expect open.release("aSHA") == 1 and not open.answer(card, :left)
+  expect take_tray(edit open, "Chen") == Card { ..card, holder: "Chen" }
+  expect not open.answer(card, :left)
+}
+
+test "a release that's refused says why" {
+  var unnamed = prepared(6), comparison = with_panel()
+  expect unnamed.release("Asha") fails :no_panel
+  expect comparison.release("Dev") fails :unknown_name
+  expect comparison.release("Asha") fails :holds_nothing
+
+  taste_as(edit comparison, "Asha", "---")
+  _ = (take_tray(edit comparison, "Asha"), take_tray(edit comparison, "Ben"))
+  taste_as(edit comparison, "Asha", "-")
+  expect comparison.release("Ben") fails :has_ended
+}
+
+type Taster = asha | ben | chen
+type Trays = Int where 1 <= it <= 12
+
+// The ticket's rules, at the settings where each answer doubles or halves the evidence.
+type Model {
+  trays: Int,
+  share: Int?,
+  holding: Map<Taster, Int> = Map(),
+  answered: Map<Int, (Taster, Bool)> = Map(),
+}
+
+// Returns the finding, and the number of trays that were weighed.
+fn Model.outcome(self) -> (Finding?, Int) {
+  var lead = 0
+  for number in 1..=@trays {
+    (_, is_right) = @answered.get(number) else return (none, number - 1)
+    lead += if is_right { 1 } else { -1 }
+    if lead == 5 { return (:difference, number) }      // 32 is the first power of 2 over 18,
+    if lead == -4 { return (:no_difference, number) }  // and 1/16 the first under 2/19.
+  }
+
+  (:out_of_trays, @trays)
+}
+
+fn Model.choose(edit self, taster: Taster) -> Text {
+  if @outcome().0 is not none { return "over" }
+  if @holding.get(taster) is some(number) { return "tray {number}" }
+  if @answered.count((_, answer) => answer.0 == taster) == @share { return "had_share" }
+  for number in 1..=@trays {
+    if not @answered.has(number) and not @holding.values().has(number) {
+      @holding[taster] = number
+      return "tray {number}"
+    }
+  }
+
+  "none_free"
+}
+
+fn Model.key(edit self, taster: Taster, number: Int, is_right: Bool) -> Bool {
+  if @outcome().0 is not none or @holding.get(taster) != number { return false }
+  _ = @holding.swap_remove(taster)
+  @answered[number] = (taster, is_right)
+  true
+}
+
+fn Model.release(edit self, taster: Taster) -> Int? {
+  if @outcome().0 is none { @holding.swap_remove(taster) } else { none }
+}
+
+test "a panel's comparison agrees with a plain model" (trays: Trays, seed: u64) {
+  share: Int? = each(none, trays.ceil_div(3))
+  var comparison = with_panel(trays, share), model = Model { trays, share }
+  var seen = Map<Taster, Card>(), rng = random.new(seed)
+  for _ in 0..100 {
+    taster = Taster.all[rng.below(3)]
+    match rng.below(7) {
+      0..=2 => {
+        offer = comparison.hand_out(["Asha", "Ben", "Chen"][Int(taster)])
+        if offer is :tray(card) { seen[taster] = card }
+        expect model.choose(taster) == match offer {
+          :tray(card) => "tray {card.number}"
+          :refused(reason) => reason.name
+          :over => "over"
+        }
+      }
+      // A key is for the tray that the taster last saw, which may no longer be theirs.
+      3..=5 => if seen.get(taster) is some(card) {
+        is_right = rng.below(2) == 0
+        was_counted =
+          comparison.answer(card, cup_for(comparison, card, if is_right { '+' } else { '-' }))
+        expect was_counted == model.key(taster, card.number, is_right)
+      }
+      else => {
+        freed: Int? = comparison.release(taster.name) catch _ { none }
+        expect freed == model.release(taster)
+      }
+    }
+
+    expect (comparison.finding(), comparison.answers.size) == model.outcome()
+  }
+
+  // The same answers, given one by one with no panel, come to the same evidence.
+  var in_order = prepared(trays, 1, doubling)
+  while in_order.next_card() is some(card) and model.answered.get(card.number) is some(answer) {
+    in_order = tasted(in_order, if answer.1 { "+" } else { "-" })
+  }
+
+  expect in_order.answers == comparison.answers and in_order.evidence == comparison.evidence
 }

@@ -46,3 +46,12 @@ pub fn Panel.can_answer(self, trays: Size) -> Bool {
   share = @max_each else return true
   share >= trays.ceil_div(@names.size)
 }
+
+// Returns the panel's own spelling of a name that's typed in any case.
+pub fn Panel.find(self, typed: Str) -> TasterName? {
+  claim (result is none) == @names.all(name => name_key(name) != name_key(typed))
+  claim if result is some(name) { @names.has(name) and name_key(name) == name_key(typed) }
+
+  key = name_key(typed)
+  @names.first_where(name => name_key(name) == key)
+}
