@@ -17,7 +17,7 @@ pub data Plan {
   limits: Limits,
   lineup: Lineup,
   panel: Panel? = none,
-}
+} where panel?.can_answer(lineup.size()) != false, "has more trays than its panel may answer"
 
 // Why a comparison has ended.
 pub type Finding = difference | no_difference | out_of_trays
@@ -90,6 +90,20 @@ pub fn Comparison.new(plan: Plan) -> Comparison {
 
   rota = plan.panel.map(panel => Rota.new(panel, plan.lineup.size()))
   Comparison { plan, answers: [], evidence: Evidence.new(plan.limits), rota }
+}
+
+// Weighs a panel's saved turns again. Returns none if the plan doesn't allow them.
+pub fn Comparison.resume(plan: Plan, turns: List<Turn>) -> Comparison? {
+  claim if result is some(resumed) { resumed.plan == plan and resumed.rota?.turns == turns }
+  claim every kept: Comparison {
+    if kept.plan == plan and kept.rota?.turns == turns { result?.answers == kept.answers }
+  }
+
+  if turns.size != plan.lineup.size() { return none }
+  rota = try Rota.of(try plan.panel, turns)
+  var answers = List<Cup>(), evidence = Evidence.new(plan.limits)
+  weigh_waiting(plan, turns, edit answers, edit evidence)
+  Comparison { plan, answers, evidence, rota }
 }
 
 // Returns none while the comparison is still open.

@@ -34,6 +34,24 @@ pub fn Rota.new(panel: Panel, trays: Size) -> Rota {
   Rota { panel, turns: List.filled(trays, Turn.free) }
 }
 
+// Returns none if these turns break one of a rota's rules.
+pub fn Rota.of(panel: Panel, turns: List<Turn>) -> Rota? {
+  claim if result is some(rota) { rota.panel == panel and rota.turns == turns }
+  claim every kept: Rota {
+    if kept.panel == panel and kept.turns == turns { result is not none }
+  }
+
+  if turns.any(turn => turn.taster() is some(name) and not panel.names.has(name)) { return none }
+  for name in panel.names {
+    if turns.count(turn => turn == :held(name)) > 1 { return none }
+    if panel.max_each is some(share) and turns.count(turn => turn.taster() == name) > share {
+      return none
+    }
+  }
+
+  Rota { panel, turns }
+}
+
 pub fn Rota.held_by(self, taster: TasterName) -> Size? {
   claim (result is none) == not @turns.has(:held(taster))
   claim if result is some(tray) { @turns.get(tray) == :held(taster) }

@@ -1,45 +1,65 @@
-// The file that holds a comparison. It has the plan and the answers, and the rest is worked out
-// again each time it's read.
+// The file that holds a comparison. It has the plan, the answers and any panel's turns, and the
+// rest is worked out again each time it's read.
 import io
 import json { Json }
-import ./comparison { Comparison, Plan }
+import ./comparison { Comparison, Plan, adds_answer }
+import ./rota { Turn }
 import ./trays { Card, Cup }
 
-data Saved { plan: Plan, answers: List<Cup> }
+// With a panel, `answers` repeats those of `turns` that have been weighed.
+data Saved { plan: Plan, answers: List<Cup>, turns: List<Turn>? = none }
 Saved is Json { is_saved = true }
 
-pub type Damage = unreadable(json.Error) | answers_after_the_end
+pub type Damage = unreadable(json.Error) | answers_after_the_end | impossible_turns
 
 pub Damage is Shown {
   fn text(self) -> LogLine {
     match self {
       :unreadable(reason) => "that file doesn't hold a valid comparison: {reason}"
       :answers_after_the_end => "that file has answers after the comparison's end"
+      :impossible_turns => "that file's turns don't agree with its panel and answers"
     }
   }
 }
 
-// Whether a file with these contents holds this plan and these answers.
-spec fn holds(contents: [u8], plan: Plan, answers: List<Cup>) -> Bool {
+// Whether a file with these contents holds this comparison's plan, answers and turns.
+spec fn holds(contents: [u8], kept: Comparison) -> Bool {
   text = json.unmarked(contents)
-  is_utf8(text) and json.means_as_saved(text, Saved { plan, answers })
+  saved = Saved { plan: kept.plan, answers: kept.answers, turns: kept.rota?.turns }
+  is_utf8(text) and json.means_as_saved(text, saved)
 }
 
 fn encode(comparison: Comparison) -> List<u8> {
-  claim holds(result, comparison.plan, comparison.answers)
+  claim holds(result, comparison)
 
-  concat([json.encode(Saved { plan: comparison.plan, answers: comparison.answers }), "\n"])
+  saved = Saved {
+    plan: comparison.plan,
+    answers: comparison.answers,
+    turns: comparison.rota?.turns,
+  }
+
+  concat([json.encode(saved), "\n"])
 }
 
 fn decode(contents: [u8]) -> Comparison {
-  claim if succeeds { holds(contents, result.plan, result.answers) }
+  claim if succeeds { holds(contents, result) }
   claim every kept: Comparison {
-    if holds(contents, kept.plan, kept.answers) {
-      succeeds and result.plan == kept.plan and result.answers == kept.answers
+    if holds(contents, kept) {
+      succeeds
+        and result.plan == kept.plan
+        and result.answers == kept.answers
+        and result.rota == kept.rota
     }
   }
 
   saved = json.decode_saved<Saved>(contents) catch e { fail Damage.unreadable(e) }
+  if saved.turns is some(turns) {
+    resumed = Comparison.resume(saved.plan, turns) else fail Damage.impossible_turns
+    if resumed.answers != saved.answers { fail Damage.impossible_turns }
+    return resumed
+  }
+
+  if saved.plan.panel is not none { fail Damage.impossible_turns }
   var comparison = Comparison.new(saved.plan)
   for count, cup in saved.answers {
     invariant comparison.plan == saved.plan and comparison.answers == saved.answers[..count]
@@ -51,17 +71,18 @@ fn decode(contents: [u8]) -> Comparison {
   comparison
 }
 
-// Whatever is saved can be read back, with the same plan, answers and finding.
+// Whatever is saved can be read back, with the same plan, answers, turns and finding.
 pub proof fn a_comparison_reads_back(comparison: Comparison) {
   claim decode(encode(comparison)).plan == comparison.plan
   claim decode(encode(comparison)).answers == comparison.answers
+  claim decode(encode(comparison)).rota == comparison.rota
   claim decode(encode(comparison)).finding() == comparison.finding()
 }
 
 // Fails if the file exists, since its trays may have been poured or tasted.
 pub fn create(path: Path, plan: Plan) {
   claim never uses files except [io.save_new]
-  claim before io.save_new(to, contents, _) { to == path and holds(contents, plan, []) }
+  claim before io.save_new(to, contents, _) { to == path and holds(contents, Comparison.new(plan)) }
   claim if succeeds { io.save_new returned _ }
 
   io.save_new(path, encode(Comparison.new(plan)))
@@ -69,9 +90,7 @@ pub fn create(path: Path, plan: Plan) {
 
 pub fn load(path: Path) -> Comparison {
   claim if succeeds {
-    any io.read(from, _) returned contents {
-      from == path and holds(contents, result.plan, result.answers)
-    }
+    any io.read(from, _) returned contents { from == path and holds(contents, result) }
   }
 
   decode(io.read(path))
@@ -115,13 +134,10 @@ fn with_answer(contents: [u8], tasted: Card, cup: Cup) -> Change {
   claim if succeeds { decode(contents) returns _ }
   claim if decode(contents) returns was {
     is_waiting = was.card_for(tasted.holder) == tasted
-    succeeds
-      and result.receipt.was_counted == is_waiting
-      and holds(
-        result.contents,
-        was.plan,
-        if is_waiting { was.answers + [cup] } else { was.answers },
-      )
+    succeeds and result.receipt.was_counted == is_waiting and any now: Comparison {
+      holds(result.contents, now)
+        and if is_waiting { adds_answer(was, now, tasted, cup) } else { now == was }
+    }
   }
 
   claim if succeeds {

@@ -1,6 +1,6 @@
 import system { FakeDisk }
 import tasks
-import ./samples { prepared, tasted }
+import ./samples { prepared, take_tray, taste_as, tasted, with_panel }
 
 with Fs, Disk, FileInfo, FileControl = FakeDisk.new()
 
@@ -78,4 +78,58 @@ test "an answer doesn't bring back a file that has gone" {
 
 test "a file that has one name for both teas is still read" {
   expect decode(two_trays.replace("Solar", "Rack")).plan.tea_b == "Rack"
+}
+
+test "a file with no panel is written just as it was before there were panels" {
+  expect encode(decode(two_trays)) == (two_trays.replace("\n", "") + "\n").bytes
+}
+
+const three_turns = """
+  \{"plan":\{"tea_a":"Rack","tea_b":"Solar","limits":\{"alpha":5.0,"beta":10.0,"noticing":30.0},
+  "lineup":\{"orders":["aab","bab","abb","baa"],"codes":[101,102,103,104,105,106,107,108,109,110,111,112]},
+  "panel":\{"names":["Asha","Ben"],"max_each":2}},"answers":["right"],
+  "turns":[\{"answered":["Ben","right"]},\{"held":"Asha"},\{"answered":["Ben","left"]},"free"]}
+  """
+
+test "a panel's file is read, and its answers are weighed again" {
+  comparison = decode(three_turns)
+  expect comparison.evidence.right == 1 and comparison.finding() is none
+  expect comparison.card_for("Asha") == Card { number: 2, codes: [104, 105, 106], holder: "Asha" }
+}
+
+test "a panel's file that breaks a rule is refused" {
+  (good, bad) = each(
+    (`"free"`, `{"held":"Asha"}`),
+    (`"free"`, `{"held":"Ben"}`),
+    (`"free"`, `{"held":"Dev"}`),
+    (`,"free"`, ""),
+    (`"answers":["right"]`, `"answers":[]`),
+    (`"answers":["right"]`, `"answers":["left"]`),
+    (`"answers":["right"]`, `"answers":["right","left"]`),
+    (`"panel":{"names":["Asha","Ben"],"max_each":2}`, `"panel":null`),
+    (`["Asha","Ben"]`, `["Asha","Ben","BEN"]`),
+    (`["Asha","Ben"]`, `["Asha","Ben","\u001b[2J"]`),
+  )
+  expect three_turns.contains(good) and decode(three_turns.replace(good, bad)) fails _
+}
+
+test "a panel's file is refused if it has no turns, or too small a share" {
+  expect decode(json.encode(Saved {
+    plan: with_panel().plan,
+    answers: [],
+  })) fails Damage.impossible_turns
+
+  expect decode(
+    encode(with_panel(12, 4)).replace(`"max_each":4`, `"max_each":3`)
+  ) fails Damage.unreadable(_)
+}
+
+test "a panel's comparison reads back, with its waiting and unweighed answers" {
+  var comparison = with_panel()
+  _ = take_tray(edit comparison, "Asha")
+  taste_as(edit comparison, "Ben", "---++")
+  expect decode(encode(comparison)) == comparison
+
+  taste_as(edit comparison, "Asha", "-")
+  expect decode(encode(comparison)) == comparison
 }
