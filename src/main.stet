@@ -20,10 +20,11 @@ import ./view
 
 // Find the Odd Cup runs a blind tasting of two teas.
 type Command =
-  | new(file: cli.File, Setup)  // prepare the trays, and fix the limits
-  | sheet(file: cli.File)       // print the pouring sheet
-  | taste(file: cli.File)       // open the tasting screen, at the tray that's next
-  | report(file: cli.File)      // print the finding, once the comparison has ended
+  | new(file: cli.File, Setup)           // prepare the trays, and fix the limits
+  | sheet(file: cli.File)                // print the pouring sheet
+  | taste(file: cli.File)                // open the tasting screen, at the tray that's next
+  | release(file: cli.File, name: Text)  // free the tray of a taster who has left
+  | report(file: cli.File)               // print the finding, once the comparison has ended
 
 data Setup {
   tea_a: TeaName = "Usual drying",  // one tea's name
@@ -60,8 +61,15 @@ Setup is cli.Cli {
   max_each as "--each N"
 }
 
-// No file is written except to create a comparison or to add an answer.
-claim never uses files except [files.read, store.create, store.record]
+// No file is written except to create a comparison, to add an answer, or to hand out or free a
+// tray.
+claim never uses files except [
+  files.read,
+  store.create,
+  store.record,
+  store.hand_out,
+  store.release,
+]
 
 // An answer can only come from a key that's pressed at the screen.
 claim before store.record(_, _, _) inside booth.send { not store.record called }
@@ -176,6 +184,13 @@ fn taste(path: Path) -> u8 {
   }
 }
 
+fn release(path: Path, name: Str) {
+  claim before store.release(file, taster) { file == path and taster == name }
+
+  number = store.release(path, name)
+  io.write_stdout("Tray {number} is free. Pour it afresh, with the same codes and serving order.\n")
+}
+
 fn print_sheet(path: Path) {
   claim if succeeds {
     last store.load(file) returned loaded
@@ -206,6 +221,11 @@ fn run(command: Command) -> u8 {
     command is :report(file) and path.display() == file.path().display()
   }
 
+  // Nothing but `release` takes a tray from its holder.
+  claim before store.release(path, taster) {
+    command is :release(file, name) and path.display() == file.path().display() and taster == name
+  }
+
   claim if succeeds and command is :sheet(_) { print_sheet returned _ }
   claim if succeeds and command is :report(_) { print_report returned _ }
 
@@ -213,6 +233,7 @@ fn run(command: Command) -> u8 {
     :new(file, setup) => prepare(file.path(), setup)
     :sheet(file) => print_sheet(file.path())
     :taste(file) => return taste(file.path())
+    :release(file, name) => release(file.path(), name)
     :report(file) => print_report(file.path())
   }
 

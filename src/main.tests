@@ -507,3 +507,19 @@ test "a panel or a share that won't do is refused" with scenarios {
     }
   })
 }
+
+test "a release that's refused exits with 1, and changes nothing" with scenarios {
+  (settings, name, reason) = each(
+    ("", "Asha", "that comparison has no panel"),
+    ("--panel Asha,Ben", "Dev", "nobody on the panel has that name"),
+    ("--panel Asha,Ben", `""`, "nobody on the panel has that name"),
+    ("--panel Asha,Ben", "ASHA", "that taster holds no tray"),
+  )
+  on_a_machine(() => {
+    expect run_command("new t {settings}").exit_code == 0
+    before = read_file("t")
+    expect run_command("release t {name}")
+      == CommandResult { exit_code: 1, stderr: "oddcup: {reason}\n" }
+    expect read_file("t") == before
+  })
+}

@@ -2,7 +2,8 @@
 // rest is worked out again each time it's read.
 import io
 import json { Json }
-import ./comparison { Comparison, Plan, adds_answer }
+import ./comparison { Comparison, Offer, Plan, adds_answer, can_release, makes_offer, releases }
+import ./panel { TasterName }
 import ./rota { Turn }
 import ./trays { Card, Cup }
 
@@ -99,42 +100,61 @@ pub fn load(path: Path) -> Comparison {
 // How long to wait for another screen's save. The screen reads no keys meanwhile, not even Ctrl-C.
 const max_wait = 3s
 
-// What became of an answer, and the tray that's waiting now, if any.
+// What a file should hold next, and what to tell whoever asked for the change.
+data Change<R> { contents: List<u8>, reply: R }
+
+// Changes what the file holds now, so that two screens can't undo each other's work. The change is
+// on the disk when this returns. If `decide` fails, the file is left alone.
+fn update<R: Copy + Owned, E>(path: Path, decide: readonly fn([u8]) -> Change<R> fails E) -> R {
+  claim never uses files except [io.update]
+  claim before io.update(to, _, _, _) { to == path }
+  claim if succeeds { io.update returned _ }
+
+  var reply: R? = none
+  io.update(path, wait: max_wait, contents => {
+    claim if succeeds {
+      last ask<R>(was, _) returned change and contents == was and result == change.contents
+    }
+
+    change = ask(contents else fail io.error(path, :missing), decide)
+    reply = change.reply
+    change.contents
+  })
+
+  reply else panic("an update that succeeds has read the file")
+}
+
+// Claims can't name a parameter's calls, so `decide` is called through this.
+fn ask<R: Copy + Owned, E>(
+  contents: [u8],
+  decide: readonly fn([u8]) -> Change<R> fails E,
+) -> Change<R> {
+  decide(contents)
+}
+
+// What became of an answer, and the first tray that's waiting now, if any.
 pub data Receipt { was_counted: Bool, next: Card? }
 
-// Adds an answer to what the file holds now, so that two screens can't undo each other's work. The
-// answer is on the disk when this returns.
 pub fn record(path: Path, tasted: Card, cup: Cup) -> Receipt {
   claim never uses files except [io.update]
   claim before io.update(to, _, _, _) { to == path }
   claim if succeeds { io.update returned _ }
   claim before with_answer(_, card, keyed) { card == tasted and keyed == cup }
-  claim if succeeds {
-    last with_answer returned change and change.receipt == result
-  }
+  claim if succeeds { last with_answer returned change and change.reply == result }
 
-  var receipt: Receipt? = none
-  io.update(path, wait: max_wait, contents => {
-    claim if succeeds {
-      last with_answer(was, _, _) returned change and contents == was and result == change.contents
-    }
+  update(path, contents => {
+    claim if succeeds { with_answer(contents, tasted, cup) returned result }
 
-    change = with_answer(contents else fail io.error(path, :missing), tasted, cup)
-    receipt = change.receipt
-    change.contents
+    with_answer(contents, tasted, cup)
   })
-
-  receipt else panic("an update that succeeds has read the file")
 }
 
-data Change { contents: List<u8>, receipt: Receipt }
-
 // Returns what a file with these contents should hold once the answer has been offered.
-fn with_answer(contents: [u8], tasted: Card, cup: Cup) -> Change {
+fn with_answer(contents: [u8], tasted: Card, cup: Cup) -> Change<Receipt> {
   claim if succeeds { decode(contents) returns _ }
   claim if decode(contents) returns was {
     is_waiting = was.card_for(tasted.holder) == tasted
-    succeeds and result.receipt.was_counted == is_waiting and any now: Comparison {
+    succeeds and result.reply.was_counted == is_waiting and any now: Comparison {
       holds(result.contents, now)
         and if is_waiting { adds_answer(was, now, tasted, cup) } else { now == was }
     }
@@ -142,7 +162,7 @@ fn with_answer(contents: [u8], tasted: Card, cup: Cup) -> Change {
 
   claim if succeeds {
     if decode(result.contents) returns now {
-      if now.next_card() returns waiting { result.receipt.next == waiting }
+      if now.next_card() returns waiting { result.reply.next == waiting }
     }
   }
 
@@ -150,6 +170,68 @@ fn with_answer(contents: [u8], tasted: Card, cup: Cup) -> Change {
   was_counted = comparison.answer(tasted, cup)
   Change {
     contents: encode(comparison),
-    receipt: Receipt { was_counted, next: comparison.next_card() },
+    reply: Receipt { was_counted, next: comparison.next_card() },
   }
+}
+
+pub fn hand_out(path: Path, taster: TasterName) -> Offer {
+  claim never uses files except [io.update]
+  claim before io.update(to, _, _, _) { to == path }
+  claim if succeeds { io.update returned _ }
+  claim before with_tray_held(_, name) { name == taster }
+  claim if succeeds {
+    last with_tray_held returned change and change.reply == result
+  }
+
+  update(path, contents => {
+    claim if succeeds { with_tray_held(contents, taster) returned result }
+
+    with_tray_held(contents, taster)
+  })
+}
+
+fn with_tray_held(contents: [u8], taster: TasterName) -> Change<Offer> {
+  claim if succeeds { decode(contents) returns _ }
+  claim if decode(contents) returns was {
+    succeeds and any now: Comparison {
+      holds(result.contents, now) and makes_offer(was, now, taster, result.reply)
+    }
+  }
+
+  var comparison = decode(contents)
+  offer = comparison.hand_out(taster)
+  Change { contents: encode(comparison), reply: offer }
+}
+
+// Returns the number of the tray that was freed.
+pub fn release(path: Path, name: Str) -> Int {
+  claim never uses files except [io.update]
+  claim before io.update(to, _, _, _) { to == path }
+  claim if succeeds { io.update returned _ }
+  claim before with_tray_freed(_, typed) { typed == name }
+  claim if succeeds {
+    last with_tray_freed returned change and change.reply == result
+  }
+
+  update(path, contents => {
+    claim if succeeds { with_tray_freed(contents, name) returned result }
+
+    with_tray_freed(contents, name)
+  })
+}
+
+fn with_tray_freed(contents: [u8], name: Str) -> Change<Int> {
+  claim if succeeds { decode(contents) returns _ }
+  claim if decode(contents) returns was {
+    succeeds == can_release(was, name)
+      and if succeeds {
+        any now: Comparison {
+          holds(result.contents, now) and releases(was, now, name, result.reply)
+        }
+      }
+  }
+
+  var comparison = decode(contents)
+  number = comparison.release(name)
+  Change { contents: encode(comparison), reply: number }
 }

@@ -1,5 +1,6 @@
 import system { FakeDisk }
 import tasks
+import ./comparison { NotReleased }
 import ./samples { prepared, take_tray, taste_as, tasted, with_panel }
 
 with Fs, Disk, FileInfo, FileControl = FakeDisk.new()
@@ -132,4 +133,27 @@ test "a panel's comparison reads back, with its waiting and unweighed answers" {
 
   taste_as(edit comparison, "Asha", "-")
   expect decode(encode(comparison)) == comparison
+}
+
+test "tasters who ask at once each get a tray of their own, and none of their answers is lost" {
+  create("tea.json", with_panel().plan)
+  names: List<TasterName> = ["Asha", "Ben", "Chen", "Asha"]
+  offers = simulate(only: [], () => tasks.map(names, name => hand_out("tea.json", name)))
+  cards = offers.filter_map(offer => if offer is :tray(card) { card } else { none })
+  expect cards[3] == cards[0] and cards[..3].map(card => card.number).sorted() == [1, 2, 3]
+
+  receipts = simulate(only: [], () => tasks.map(cards, card => record("tea.json", card, :left)))
+  expect receipts.count(receipt => receipt.was_counted) == 3
+  expect load("tea.json").answers == [:left, :left, :left]
+}
+
+test "when an answer and a release meet, just one of them has the tray" {
+  create("tea.json", with_panel().plan)
+  :tray(card) = hand_out("tea.json", "Asha") else panic("every tray is free")
+  did_win = simulate(only: [], () => tasks.map([true, false], is_answer => {
+    if is_answer { return record("tea.json", card, :left).was_counted }
+    (release("tea.json", "Asha") == 1) catch NotReleased.holds_nothing { false }
+  }))
+
+  expect did_win[0] != did_win[1] and load("tea.json").answers.size == Int(did_win[0])
 }
