@@ -36,6 +36,7 @@ With a panel:
 - A taster who holds a tray gets it again, and anyone else gets the lowest one that's neither answered nor held. Someone who has had their share is told that, even if no tray is free either.
 - A tray stays its holder's until it's answered or released, whatever becomes of the screen. A released tray keeps its codes and order, and uses none of their share.
 - A key from someone who no longer holds the tray isn't counted, and their screen says so and returns to the list. If they've taken that same tray again, a key on either screen counts.
+- A name of wide characters that doesn't fit across the window is cut short there.
 - The list stays on the name that was last chosen. Its thanks or warning stays until the next name is picked out or chosen.
 - After the end, no tray is handed out or released. A cup that's keyed then brings the closing screen, which adds that the key wasn't counted.
 - Answers that were saved for trays after the one where it ended are kept, and never weighed. The final report lists them apart, and they're in nobody's score.

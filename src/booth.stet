@@ -1,5 +1,7 @@
-// What the tasting screen knows. It's given cards and nothing else of a comparison, so it has no
-// tea or score to give away.
+// What the tasting screen knows. It's given cards and a panel's names, and nothing else of a
+// comparison, so it has no tea or score to give away.
+import ./panel { Names, TasterName }
+import ./rota { Offer, Refusal }
 import ./trays { Card, Cup }
 
 // The next tray waits until the cup keys have been left alone this long, so that a key that's held
@@ -13,28 +15,98 @@ pub const tick_period = 100ms
 // A longer gap between ticks means that the program stood still, and may have keys yet to read.
 const max_tick_gap = 300ms
 
-// What became of an answer. `next` is the tray that's waiting now, or none if the tasting is over.
-// A save that fails at its last step leaves the answer in the file, where it counts.
-pub type Outcome = counted(next: Card?) | already_answered(next: Card?) | save_failed(reason: Text)
+// What became of an answer. `next` is the first tray that's waiting, or none if the tasting is
+// over. A save that fails at its last step leaves the answer in the file, where it counts.
+pub type Outcome = counted(next: Card?) | not_counted(next: Card?) | save_failed(reason: Text)
+
+// What came of choosing a name.
+pub type Reply = offered(Offer) | save_failed(reason: Text)
 
 // A stretch of time in which the program has been reading keys, and has had none for a cup.
 pub type Quiet { since: MonotonicTime, last_tick: MonotonicTime }
 
-pub type Stage = tasting(Card) | between_trays(next: Card, Quiet) | over
+// Only a panel's screen is ever `choosing`, which is its list of names.
+pub type Stage = choosing | tasting(Card) | between_trays(next: Card, Quiet) | over
 
 pub type Booth {
   pub readonly stage: Stage,
   pub readonly warning: Text = "",
   // Whether the last tray to leave the screen was finished with, so that there's someone to thank.
   pub readonly has_served: Bool = false,
+  // The panel, if there is one, and the place in it of the name that's picked out.
+  pub readonly names: Names? = none,
+  pub readonly selected: Size = 0,
 }
 
 // The first tray waits like any other, since what was typed before the screen opened is still to be
 // read.
 pub fn Booth.new(waiting: Card?) -> Booth {
-  claim is_waiting_for(result.stage, waiting)
+  claim is_waiting_for(result.stage, waiting) and result.names is none
 
   Booth { stage: waiting_for(waiting) }
+}
+
+pub fn Booth.for_panel(names: Names) -> Booth {
+  claim result.stage is :choosing and result.names == names
+
+  Booth { stage: :choosing, names }
+}
+
+// Picks out a name on the list. What was said to the last taster isn't meant for this one.
+pub fn Booth.select(edit self, place: Size) {
+  claim @stage == old @stage and @selected == place
+
+  if place != @selected { (@selected, @warning, @has_served) = (place, "", false) }
+}
+
+// Asks for a tray for the name that's picked out. `request` hands one out.
+pub fn Booth.choose(edit self, request: fn(TasterName) -> Reply) {
+  claim before ask(taster, _) {
+    old @stage is :choosing and (old @names)?.get(old @selected) == taster
+  }
+
+  claim ask.calls.size <= 1
+  claim if not ask called { @stage == old @stage }
+
+  // The only tray that can come up is the one that was handed out, after the quiet time.
+  claim every ask returned reply {
+    match reply {
+      :offered(:tray(card)) => is_waiting_for(@stage, card)
+      :offered(:over) => @stage is :over
+      :offered(:refused(_)) | :save_failed(_) => @stage is :choosing and not @warning.is_empty()
+    }
+  }
+
+  if @stage is not :choosing { return }
+  taster = @names?.get(@selected) else panic("the list picks out one of its names")
+  (@warning, @has_served) = ("", false)
+  match ask(taster, request) {
+    :offered(:tray(card)) => @stage = waiting_for(card)
+    :offered(:over) => @stage = :over
+    :offered(:refused(reason)) => @warning = explanation(reason)
+    :save_failed(reason) => @warning = "Can't take a tray: {reason}. Fetch the organizer."
+  }
+}
+
+fn ask(taster: TasterName, request: fn(TasterName) -> Reply) -> Reply { request(taster) }
+
+table explanation(reason: Refusal) -> Str {
+  :had_share    => "You have had your share of the trays."
+  :none_free    => "No tray is free just now."
+  :not_on_panel => "That name isn't on the panel any more. Fetch the organizer."
+}
+
+// Whether there's a tray on the screen, or coming up, that can be left for a list of names.
+pub fn Booth.can_go_back(self) -> Bool {
+  @names is not none and @stage is :tasting(_) | :between_trays(_, _)
+}
+
+// Returns to the list. Nothing is saved, so the tray stays held.
+pub fn Booth.go_back(edit self) {
+  require @can_go_back()
+  claim @stage is :choosing
+
+  (@stage, @warning) = (:choosing, "")
 }
 
 // Handles a cup's key. `submit` records an answer.
@@ -43,22 +115,29 @@ pub fn Booth.key_cup(edit self, cup: Cup, submit: fn(Card, Cup) -> Outcome) {
   claim before send(card, keyed, _) { old @stage == :tasting(card) and keyed == cup }
   claim send.calls.size == Int(old @stage is :tasting(_))
 
-  // A save that fails keeps its tray. Any other outcome leaves it for the one that's waiting now.
+  // A save that fails keeps its tray. Any other outcome leaves it for the one that's waiting now,
+  // or with a panel, for the list. A key that comes after the end brings the closing screen.
   claim every send returned outcome {
     match outcome {
-      :counted(next) => is_waiting_for(@stage, next) and @warning.is_empty()
-      :already_answered(next) => is_waiting_for(@stage, next) and not @warning.is_empty()
+      :counted(next) => @warning.is_empty()
+        and if @names is none { is_waiting_for(@stage, next) } else { @stage is :choosing }
+      :not_counted(next) => not @warning.is_empty()
+        and if @names is none or next is none {
+          is_waiting_for(@stage, next)
+        } else {
+          @stage is :choosing and not @has_served
+        }
       :save_failed(_) => @stage == old @stage and not @warning.is_empty()
     }
   }
 
   claim if old @stage is :between_trays(next, _) { is_waiting_for(@stage, next) }
-  claim if old @stage is :over { @stage is :over }
+  claim if old @stage is :choosing | :over { @stage == old @stage }
 
   match @stage {
     :tasting(card) => @receive(send(card, cup, submit))
     :between_trays(next, _) => @stage = waiting_for(next)
-    :over => {}
+    :choosing | :over => {}
   }
 }
 
@@ -67,7 +146,7 @@ fn send(card: Card, cup: Cup, submit: fn(Card, Cup) -> Outcome) -> Outcome { sub
 
 spec fn is_waiting_for(stage: Stage, next: Card?) -> Bool {
   match stage {
-    :tasting(_) => false
+    :choosing | :tasting(_) => false
     :between_trays(card, _) => next == card
     :over => next is none
   }
@@ -75,11 +154,20 @@ spec fn is_waiting_for(stage: Stage, next: Card?) -> Bool {
 
 fn Booth.receive(edit self, outcome: Outcome) {
   match outcome {
+    :counted(_) if @names is not none => (@stage, @warning, @has_served) = (:choosing, "", true)
     :counted(next) => {
       @warning = ""
       @move_on(next)
     }
-    :already_answered(next) => {
+    :not_counted(some(_)) if @names is not none => {
+      @warning = "That key wasn't counted: the tray had been answered or released."
+      (@stage, @has_served) = (:choosing, false)
+    }
+    :not_counted(none) if @names is not none => {
+      @warning = "The tasting had ended, so that key wasn't counted."
+      @stage = :over
+    }
+    :not_counted(next) => {
       @warning = "The last tray had been answered already, so that key wasn't counted."
       @move_on(next)
     }
@@ -105,7 +193,7 @@ pub fn Booth.hide_tray(edit self) {
   claim match old @stage {
     :tasting(card) => is_waiting_for(@stage, card) and not @has_served
     :between_trays(next, _) => is_waiting_for(@stage, next)
-    :over => @stage is :over
+    :choosing | :over => @stage == old @stage
   }
 
   match @stage {
@@ -114,7 +202,7 @@ pub fn Booth.hide_tray(edit self) {
       @stage = waiting_for(card)
     }
     :between_trays(next, _) => @stage = waiting_for(next)
-    :over => {}
+    :choosing | :over => {}
   }
 }
 

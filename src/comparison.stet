@@ -2,7 +2,7 @@
 import unicode { name_key }
 import ./evidence { Evidence, Limits, wald_limit }
 import ./panel { Panel, TasterName }
-import ./rota { Refusal, Rota, Turn, is_due, refusal }
+import ./rota { Offer, Rota, Turn, is_due, refusal }
 import ./trays { Card, Cup, Lineup }
 
 pub type TeaName = Text where is_name(it), "must be one line of text, and not blank"
@@ -211,9 +211,6 @@ fn weigh_waiting(plan: Plan, turns: [Turn], edit answers: List<Cup>, edit eviden
     weigh(plan, cup, edit answers, edit evidence)
   }
 }
-
-// What a taster gets for choosing their name.
-pub type Offer = tray(Card) | refused(Refusal) | over
 
 // Gives the taster the tray that they hold, or else the lowest that's free.
 pub fn Comparison.hand_out(edit self, taster: TasterName) -> Offer {

@@ -7,11 +7,11 @@ import screen_io { ScreenIo }
 import terminal
 import unicode { name_key }
 import extra/term_ui as ui
-import ./booth { Booth, Outcome }
+import ./booth { Booth, Outcome, Reply }
 import ./comparison { Plan, TeaName }
 import ./evidence { Limits, Risk, Share }
 import ./outlook
-import ./panel { Allowance, Panel, parse_names }
+import ./panel { Allowance, Panel, TasterName, parse_names }
 import ./report
 import ./sheet
 import ./store
@@ -22,7 +22,7 @@ import ./view
 type Command =
   | new(file: cli.File, Setup)           // prepare the trays, and fix the limits
   | sheet(file: cli.File)                // print the pouring sheet
-  | taste(file: cli.File)                // open the tasting screen, at the tray that's next
+  | taste(file: cli.File)                // open the tasting screen, and carry on
   | release(file: cli.File, name: Text)  // free the tray of a taster who has left
   | report(file: cli.File)               // print the finding, once the comparison has ended
 
@@ -73,6 +73,9 @@ claim never uses files except [
 
 // An answer can only come from a key that's pressed at the screen.
 claim before store.record(_, _, _) inside booth.send { not store.record called }
+
+// And a tray is only handed out to a name that's chosen there.
+claim before store.hand_out(_, _) inside booth.ask { not store.hand_out called }
 
 // A comparison is only ever created with the settings on the command line, in the file it names.
 claim before store.create(path, plan) {
@@ -133,6 +136,29 @@ fn prepare(path: Path, setup: Setup) {
     """)
 }
 
+// The details could quote a tea or a serving order.
+const damage_warning = "the comparison's file is damaged"
+
+fn request(path: Path, taster: TasterName) -> Reply {
+  claim before store.hand_out(file, name) { file == path and name == taster }
+  claim store.hand_out.calls.size == 1
+
+  // The screen is given a tray only once its holder has been saved.
+  claim match result {
+    :offered(offer) => last store.hand_out returned saved and saved == offer
+    :save_failed(_) => store.hand_out failed _
+  }
+
+  offer = store.hand_out(path, taster) catch e {
+    return :save_failed(match e {
+      io.Error(problem) => "{problem.reason}"
+      store.Damage(_) => damage_warning
+    })
+  }
+
+  :offered(offer)
+}
+
 fn submit(path: Path, tasted: Card, cup: Cup) -> Outcome {
   claim before store.record(file, card, keyed) { file == path and card == tasted and keyed == cup }
   claim store.record.calls.size == 1
@@ -140,7 +166,7 @@ fn submit(path: Path, tasted: Card, cup: Cup) -> Outcome {
   // The screen hears that an answer counted only once it's saved, and nothing of how it scored.
   claim match result {
     :counted(next) => last store.record returned saved and saved.was_counted and saved.next == next
-    :already_answered(next) =>
+    :not_counted(next) =>
       last store.record returned saved and not saved.was_counted and saved.next == next
     :save_failed(_) => store.record failed _
   }
@@ -148,29 +174,48 @@ fn submit(path: Path, tasted: Card, cup: Cup) -> Outcome {
   receipt = store.record(path, tasted, cup) catch e {
     return :save_failed(match e {
       io.Error(problem) => "{problem.reason}"
-      // The details could quote a tea or a serving order.
-      store.Damage(_) => "the comparison's file is damaged"
+      store.Damage(_) => damage_warning
     })
   }
 
-  if receipt.was_counted { :counted(receipt.next) } else { :already_answered(receipt.next) }
+  if receipt.was_counted { :counted(receipt.next) } else { :not_counted(receipt.next) }
 }
 
 // Each answer is saved as it's keyed, so there's nothing to save when the screen closes.
 fn taste(path: Path) -> u8 {
   claim before Booth.new(waiting) {
-    last store.load(file) returned loaded and file == path and waiting == loaded.next_card()
+    last store.load(file) returned loaded
+      and file == path
+      and loaded.plan.panel is none
+      and waiting == loaded.next_card()
   }
 
-  var state = Booth.new(store.load(path).next_card())
+  claim before Booth.for_panel(names) {
+    last store.load(file) returned loaded and file == path and loaded.plan.panel?.names == names
+  }
+
+  comparison = store.load(path)
+  var state = match comparison.plan.panel {
+    some(panel) => Booth.for_panel(panel.names)
+    none => Booth.new(comparison.next_card())
+  }
+
   options = ui.Options { uses_mouse: false }
   (ending, received) = terminal.full_screen(time_to_stop, screen => with ScreenIo = screen.io() {
     ui.run(edit state, options, (edit draft, edit provider) => with ui.View = edit provider {
-      view.show(edit draft, (card, cup) => {
-        claim submit.calls.size == 1 and submit(path, card, cup) returned result
+      view.show(
+        edit draft,
+        taster => {
+          claim request.calls.size == 1 and request(path, taster) returned result
 
-        submit(path, card, cup)
-      })
+          request(path, taster)
+        },
+        (card, cup) => {
+          claim submit.calls.size == 1 and submit(path, card, cup) returned result
+
+          submit(path, card, cup)
+        },
+      )
     })
   }) catch e {
     return io.report(1, "oddcup: can't use the terminal: {e}")

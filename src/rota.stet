@@ -1,6 +1,6 @@
 // Which of a panel's tasters holds each tray, or has answered it. Trays count from 0.
 import ./panel { Panel, TasterName }
-import ./trays { Cup }
+import ./trays { Card, Cup }
 
 pub type Turn = free | held(TasterName) | answered(TasterName, Cup)
 
@@ -61,6 +61,9 @@ pub fn Rota.held_by(self, taster: TasterName) -> Size? {
 
 // Why a taster wasn't given a tray.
 pub type Refusal = not_on_panel | had_share | none_free
+
+// What a taster gets for choosing their name.
+pub type Offer = tray(Card) | refused(Refusal) | over
 
 // Returns the tray that the taster holds, after giving them one if need be.
 pub fn Rota.hand_out(edit self, taster: TasterName) -> Size {

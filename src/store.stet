@@ -2,9 +2,9 @@
 // rest is worked out again each time it's read.
 import io
 import json { Json }
-import ./comparison { Comparison, Offer, Plan, adds_answer, can_release, makes_offer, releases }
+import ./comparison { Comparison, Plan, adds_answer, can_release, makes_offer, releases }
 import ./panel { TasterName }
-import ./rota { Turn }
+import ./rota { Offer, Turn }
 import ./trays { Card, Cup }
 
 // With a panel, `answers` repeats those of `turns` that have been weighed.

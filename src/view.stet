@@ -1,7 +1,8 @@
 // The tasting screen and its keys.
 import extra/term_ui as ui
 import extra/tui { Style }
-import ./booth { Booth, Outcome, tick_period }
+import ./booth { Booth, Outcome, Reply, tick_period }
+import ./panel { TasterName }
 import ./trays { Card, Code, Cup }
 
 const strong = Style { bold: true }
@@ -22,8 +23,10 @@ table key_for(cup: Cup) -> Char {
   :right  => 'R'
 }
 
-// `submit` records an answer, and is the screen's only way to the comparison.
-pub fn show(edit booth: Booth, submit: fn(Card, Cup) -> Outcome) uses ui.View, Clock.monotonic {
+// `request` hands out a tray, and `submit` records an answer. They're the screen's only ways to the
+// comparison.
+pub fn show(edit booth: Booth, request: fn(TasterName) -> Reply, submit: fn(Card, Cup) -> Outcome)
+    uses ui.View, Clock.monotonic {
   // The only card that's drawn is the one that a key would answer, and a pass answers at most once.
   claim before tray(card, _) { (old booth).stage == :tasting(card) }
   claim before Booth.key_cup(current, cup, _) {
@@ -37,22 +40,27 @@ pub fn show(edit booth: Booth, submit: fn(Card, Cup) -> Outcome) uses ui.View, C
     if current.stage is :tasting(card) { tray(card, _) called }
   }
 
-  var has_room = false
+  var has_room = false, selected = booth.selected
   ui.with_size((columns, rows) => {
     has_room = columns >= min_columns and rows >= min_rows
     is_roomy = columns >= roomy_columns and rows >= roomy_rows
     if has_room {
-      ui.column(height: :fill, () => page(booth, is_roomy))
+      ui.column(height: :fill, () => page(booth, edit selected, is_roomy))
     } else {
       ui.text("Make this window larger.", align: :center)
     }
   })
 
+  booth.select(selected)
   is_suspending = sees_ctrl_z()
   if is_suspending or not has_room {
     booth.hide_tray()
   } else if keyed_cup() is some(cup) {
     booth.key_cup(cup, submit)
+  } else if booth.stage is :choosing and ui.is_pressed(:enter) {
+    booth.choose(request)
+  } else if booth.can_go_back() and ui.is_pressed(:escape) {
+    booth.go_back()
   }
 
   if booth.stage is :between_trays(_, _) and ui.every("quiet", tick_period) { booth.tick() }
@@ -79,13 +87,14 @@ fn keyed_cup() -> Cup? {
   none
 }
 
-fn page(booth: Booth, is_roomy: Bool) {
+fn page(booth: Booth, edit selected: Size, is_roomy: Bool) {
   if is_roomy {
     ui.label("Find the Odd Cup", style: Style { reverse: true }, align: :center)
   }
 
   ui.spacer()
   match booth.stage {
+    :choosing => roll(booth, edit selected, is_roomy)
     :tasting(card) => tray(card, is_roomy)
     :between_trays(_, _) if booth.has_served => thanks("The next tray is coming up.")
     :between_trays(_, _) => ui.text("A tray is coming up.", align: :center)
@@ -97,17 +106,38 @@ fn page(booth: Booth, is_roomy: Bool) {
     ui.text(booth.warning, style: Style { color: :red, bold: true }, align: :center)
   }
 
-  ui.label("Q closes this screen", style: faint, align: :center)
+  keys = if booth.can_go_back() { "Esc goes back, and Q closes" } else { "Q closes this screen" }
+  ui.label(keys, style: faint, align: :center)
+}
+
+fn roll(booth: Booth, edit selected: Size, is_roomy: Bool) {
+  names = booth.names else panic("only a panel's screen has a list")
+  ui.label("Who is tasting?", style: strong, align: :center)
+  selected = ui.list("names", names.size, selected, height: :at_most(names.size), place => {
+    ui.label(names[place], align: :center)
+  })
+
+  if is_roomy { ui.label("Choose with Up, Down and Enter.", align: :center) }
+  if booth.has_served { thank_you() }
+}
+
+fn thank_you() {
+  ui.label("Thank you.", style: Style { color: :green, bold: true }, align: :center)
 }
 
 fn thanks(message: Str) {
-  ui.label("Thank you.", style: Style { color: :green, bold: true }, align: :center)
+  thank_you()
   ui.text(message, align: :center)
 }
 
 fn tray(card: Card, is_roomy: Bool) {
   ui.column(gap: Int(is_roomy), () => {
-    ui.label("Tray {card.number}", style: strong, align: :center)
+    // The height is fixed so that a warning can't squeeze out the name.
+    ui.column(height: :fixed(1 + Int(card.holder is not none)), () => {
+      ui.label("Tray {card.number}", style: strong, align: :center)
+      if card.holder is some(name) { ui.label("for {name}", style: strong, align: :center) }
+    })
+
     if is_roomy {
       ui.text("Check the codes, and taste from left to right.\nTwo cups are alike.", align: :center)
       drawn_cups(card)

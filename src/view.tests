@@ -2,13 +2,22 @@
 import system { FsError }
 import tasks
 import extra/tui
+import ./panel { Names }
 
 const first = Card { number: 1, codes: [472, 815, 203] }
 const second = Card { number: 2, codes: [650, 118, 934] }
 const with_long_codes = Card { number: 3000, codes: [9051, 1207, 4863] }
 
 // A screen whose every answer has the same outcome.
-type Rig { booth: Booth, session: ui.Session, outcome: Outcome, submitted: List<(Int, Cup)> = [] }
+type Rig {
+  booth: Booth,
+  session: ui.Session,
+  outcome: Outcome,
+  submitted: List<(Int, Cup)> = [],
+  // With a panel, every name that's chosen has the same reply.
+  reply: Reply = :offered(:over),
+  chosen: List<Text> = [],
+}
 
 fn just_opened(outcome: Outcome, size: (Int, Int) = (80, 24), card: Card = first) -> Rig {
   var screen = Rig { booth: Booth.new(card), session: ui.Session.new(size), outcome }
@@ -41,12 +50,19 @@ fn Rig.freeze(edit self, time: Duration) {
 }
 
 fn Rig.draw(edit self) -> tui.Frame {
-  Rig { booth, session, outcome, submitted } = edit self
+  Rig { booth, session, outcome, submitted, reply, chosen } = edit self
   session.render((edit provider) => with ui.View = edit provider {
-    show(edit booth, (card, cup) => {
-      submitted.push((card.number, cup))
-      outcome
-    })
+    show(
+      edit booth,
+      taster => {
+        chosen.push(taster)
+        reply
+      },
+      (card, cup) => {
+        submitted.push((card.number, cup))
+        outcome
+      },
+    )
   })
 }
 
@@ -148,7 +164,7 @@ test "a warning is shown whole on a small screen" {
 }
 
 test "a taster is told if the tray had been answered already" {
-  var screen = rig(:already_answered(second))
+  var screen = rig(:not_counted(second))
   expect screen.press("r").contains("wasn't counted")
   expect screen.press("", after: 1s).contains("wasn't counted")
 }
@@ -228,4 +244,124 @@ test "Q closes a window that's too small" {
   var screen = rig(:counted(second), (5, 2))
   _ = screen.press("q")
   expect screen.session.has_quit()
+}
+
+const trio: Names = ["Chen", "Asha", "Ben"]
+const held = Card { ..first, holder: "Asha" }
+const up = "\x1b[A"
+const down = "\x1b[B"
+
+// Returns a panel's screen, at its list.
+fn listing(reply: Reply, size: (Int, Int) = (80, 24), names: Names = trio) -> Rig {
+  session = ui.Session.new(size)
+  var screen = Rig { booth: Booth.for_panel(names), session, outcome: :counted(second), reply }
+  _ = screen.press("")
+  screen
+}
+
+// Returns a panel's screen, on which Asha's tray has come up.
+fn serving(outcome: Outcome, size: (Int, Int) = (80, 24), card: Card = held) -> Rig {
+  var screen = listing(:offered(:tray(card)), size)
+  screen.outcome = outcome
+  _ = screen.press("{down}\r")
+  _ = screen.press("", after: 1s)
+  screen
+}
+
+fn as_one_line(screen: Str) -> Text { screen.words().list().join(" ") }
+
+test "a panel's screen lists the names in order, and L, M and R answer nothing there" {
+  var screen = listing(:offered(:tray(held)), each((80, 24), (30, 8)))
+  expect as_one_line(screen.press("lmrLMR\x1b", after: 2s))
+    .contains("Who is tasting? Chen Asha Ben")
+  expect screen.submitted.is_empty() and screen.chosen.is_empty()
+}
+
+test "Enter chooses the name that's picked out, which is always in sight" {
+  names = Names.of(List.filled_by(40, number => "Taster {number}")) else panic("they all differ")
+  reply: Reply = each(:offered(:refused(:had_share)), :save_failed("{each(FsError.all)}"))
+  var screen = listing(reply, each((80, 24), (48, 20), (30, 8)), names)
+  for (keys, name) in [("", "Taster 0"), (down.repeat(39), "Taster 39"), (up, "Taster 38")] {
+    _ = screen.press(keys)
+    for _ in 0..2 {
+      expect ui.highlighted_text(screen.draw()).lines().any(line => line.trim() == name)
+      expect screen.press("\r").contains("Who is tasting?")
+      expect replace(edit screen.chosen, []) == [name]
+    }
+  }
+}
+
+test "a chosen tray comes up after the quiet second, with its holder's name" {
+  var screen = listing(:offered(:tray(held)))
+  expect screen.press("{down}\r\r").contains("A tray is coming up.") and screen.chosen == ["Asha"]
+  expect not screen.press("l", after: 900ms).contains("Tray")
+  expect not screen.press("", after: 900ms).contains("Tray")
+  expect as_one_line(screen.press("", after: 100ms)).contains("Tray 1 for Asha")
+  expect screen.submitted.is_empty()
+}
+
+test "the longest name is shown whole with its tray, above any warning" {
+  (name, narrowest) = each(("W".repeat(20), 30), ("茶".repeat(20), 44))
+  card = Card { ..with_long_codes, holder: name }
+  var screen =
+    serving(:save_failed("the disk is full"), each((narrowest, 8), (48, 20), (80, 24)), card)
+  for shown in [screen.press(""), screen.press("l")] {
+    expect shows_whole(shown, card) and shown.contains(name)
+  }
+
+  expect screen.press("").contains("May not be saved")
+}
+
+test "a taster who gets no tray is told why, and stays on the list" {
+  (reply, reason) = each(
+    (Reply.offered(:refused(:had_share)), "You have had your share"),
+    (Reply.offered(:refused(:none_free)), "No tray is free"),
+    (Reply.save_failed("the disk is full"), "the disk is full. Fetch the organizer."),
+  )
+  var screen = listing(reply, each((80, 24), (30, 8)))
+  shown = as_one_line(screen.press("\r"))
+  expect shown.contains(reason) and shown.contains("Who is tasting?")
+  expect not as_one_line(screen.press(down)).contains(reason)
+}
+
+test "after an answer, a panel's screen thanks the taster and returns to the list" {
+  var screen = serving(:counted(each(second, none)), each((80, 24), (30, 8)))
+  shown = screen.press("mm")
+  expect shown.contains("Thank you") and shown.contains("Who is tasting?")
+  expect screen.press("l", after: 5s) == shown and screen.submitted == [(1, :middle)]
+  expect not screen.press("\r").contains("Thank you") and screen.chosen == ["Asha", "Asha"]
+}
+
+test "a key that wasn't counted gets no thanks on the list" {
+  var screen = serving(:not_counted(second), each((80, 24), (30, 8)))
+  shown = screen.press("m")
+  expect shown.contains("wasn't counted") and shown.contains("Who is tasting?")
+  expect not shown.contains("Thank you")
+}
+
+test "after the end, a name or a cup brings the usual closing screen" {
+  var unnamed = rig(:counted(none)), late = serving(:not_counted(none))
+  var screen = listing(:offered(:over))
+  expect screen.press("\r") == unnamed.press("l")
+
+  shown = late.press("l")
+  expect shown.contains("This tasting is over.") and shown.contains("wasn't counted")
+  expect late.press("\rl\x1b") == shown
+}
+
+test "Esc leaves a panel's tray for the list, even before it has come up" {
+  var screen = listing(:offered(:tray(held)))
+  _ = screen.press("\r")
+  expect screen.press("\x1b", after: each(500ms, 2s)).contains("Who is tasting?")
+  expect screen.press("l", after: 2s).contains("Who is tasting?") and screen.submitted.is_empty()
+}
+
+test "with no panel, Esc does nothing" {
+  var screen = rig(:counted(second))
+  expect screen.press("") == screen.press("\x1b")
+}
+
+test "no name is chosen in a window that's too small" {
+  var screen = listing(:offered(:tray(held)), (29, 24))
+  expect screen.press("{down}\r").trim() == "Make this window larger." and screen.chosen.is_empty()
 }
