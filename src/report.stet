@@ -1,7 +1,10 @@
 // The report, for the researchers.
 import ./comparison { Comparison, Finding, Plan }
 import ./evidence { Evidence, Limit, wald_limit }
+import ./panel { TasterName }
+import ./rota { Rota }
 import ./sheet { plan_summary }
+import ./trays { Cup, Lineup }
 
 // The columns between the two limits, in the chart of the evidence.
 const chart_width = 29
@@ -26,12 +29,14 @@ pub fn report(comparison: Comparison) -> Text {
     none => result.starts_with("More tasting is needed")
   }
 
-  // Until it ends, the report depends on nothing but the plan and the number of answers.
+  // Until it ends, the report depends on nothing but the plan, the number of answers, and who has
+  // held or answered each tray.
   claim if comparison.finding() is none {
-    result == progress(comparison.plan, comparison.answers.size)
+    result == progress(comparison.plan, comparison.answers.size, seats_of(comparison))
   }
 
-  finding = comparison.finding() else return progress(comparison.plan, comparison.answers.size)
+  finding = comparison.finding()
+    else return progress(comparison.plan, comparison.answers.size, seats_of(comparison))
   "{headline(finding)}\n{details(comparison, finding)}"
 }
 
@@ -44,8 +49,8 @@ fn details(comparison: Comparison, finding: Finding) -> Text {
     Right answers: {evidence.right} of {comparison.answers.size}, where guessing averages {(F64(comparison.answers.size) / 3.0).to_fixed(1)}.
     Evidence: {evidence.ratio().to_fixed(3)}, with limits of {limits.lower_ratio().to_fixed(3)} and {limits.upper_ratio().to_fixed(3)}.
     That's how many times likelier the answers are with that difference than none.
-
-    {tray_log(comparison)}
+    {if comparison.rota is some(rota) { scores(comparison, rota) } else { "" }}
+    {tray_log(comparison)}{if comparison.rota is some(rota) { unweighed(comparison, rota) } else { "" }}
     """
 }
 
@@ -54,33 +59,116 @@ spec fn limit_of(comparison: Comparison) -> Limit? {
   wald_limit(comparison.plan.limits, right, comparison.answers.size - right)
 }
 
+// All that an open report is told of a panel's tray: a turn, without its cup.
+data Seat { taster: TasterName?, is_answered: Bool }
+
+fn seats_of(comparison: Comparison) -> List<Seat> {
+  claim if comparison.rota is some(rota) {
+    result.size == rota.turns.size and every tray, turn in rota.turns {
+      match turn {
+        :free => result[tray] == Seat { taster: none, is_answered: false }
+        :held(taster) => result[tray] == Seat { taster, is_answered: false }
+        :answered(taster, _) => result[tray] == Seat { taster, is_answered: true }
+      }
+    }
+  } else {
+    result.is_empty()
+  }
+
+  rota = comparison.rota else return []
+  rota.turns.map(turn => Seat { taster: turn.taster(), is_answered: turn is :answered(_, _) })
+}
+
 // An open comparison's score is withheld, so that nobody gives up on it for how it's going.
-fn progress(plan: Plan, answered: Size) -> Text {
+fn progress(plan: Plan, weighed: Size, seats: [Seat]) -> Text {
+  answered = if plan.panel is none { weighed } else { seats.count(seat => seat.is_answered) }
   """
     More tasting is needed: this comparison is still open.
     Trays answered: {answered}. The score stays hidden until it ends.
-
+    {if plan.panel is some(panel) { attendance(panel.names, seats) + delays(seats) } else { "" }}
     {plan_summary(plan)}
     """
 }
 
+fn attendance(names: [TasterName], seats: [Seat]) -> Text {
+  var lines = "\n"
+  for taster in names {
+    answered = seats.count(seat => seat == Seat { taster, is_answered: true })
+    held = seats.find(Seat { taster, is_answered: false })
+    holding = if held is some(tray) { ", and holds tray {tray + 1}" } else { "" }
+    lines.add("{taster} has answered {answered.with_noun("tray", "trays")}{holding}.\n")
+  }
+
+  lines
+}
+
+// Names each tray that a later answer is waiting for.
+fn delays(seats: [Seat]) -> Text {
+  last = seats.find_last_where(seat => seat.is_answered) else return ""
+  var lines = ""
+  for tray, seat in seats[..last] {
+    if seat.is_answered { continue }
+    lines.add("Answers are waiting for tray {tray + 1}, which {seat.taster else "nobody"} holds.\n")
+  }
+
+  if lines.is_empty() { "" } else { "\n{lines}" }
+}
+
+fn scores(comparison: Comparison, rota: Rota) -> Text {
+  var lines = "\nEach taster's right answers, out of their weighed trays:\n"
+  for taster in rota.panel.names {
+    var right = 0, weighed = 0
+    for tray, keyed in comparison.answers {
+      if rota.turns[tray].taster() != taster { continue }
+      right += Int(keyed == comparison.plan.lineup.orders[tray].odd_cup)
+      weighed += 1
+    }
+
+    lines.add("{taster}: {right} of {weighed}\n")
+  }
+
+  lines
+}
+
+const answer_columns = "Tray  Order   Odd  Keyed  Answer"
+
+// Names come last on a line, where their widths can't upset the columns.
 fn tray_log(comparison: Comparison) -> Text {
   lineup = comparison.plan.lineup
-  var log =
-    "Tray  Order   Odd  Keyed  Answer  Evidence  alike{"different".pad_start(chart_width - 3)}\n"
+  var log = "{answer_columns}  Evidence  alike{"different".pad_start(chart_width - 3)}"
+  log.add(if comparison.rota is none { "\n" } else { "  Taster\n" })
+
   var evidence = Evidence.new(comparison.plan.limits)
   for tray, keyed in comparison.answers {
-    order = lineup.orders[tray]
-    is_right = keyed == order.odd_cup
-    evidence = evidence.after(is_right)
-    log.add("{tray + 1}".pad_start(4) + order.name.upper_ascii().pad_start(7))
-    log.add("{lineup.code(tray, order.odd_cup)}".pad_start(6))
-    log.add("{lineup.code(tray, keyed)}".pad_start(7))
-    log.add((if is_right { "right" } else { "wrong" }).pad_start(8))
-    log.add("{evidence.ratio().to_fixed(3).pad_start(10)}  {chart_row(evidence)}\n")
+    evidence = evidence.after(keyed == lineup.orders[tray].odd_cup)
+    log.add(answer_cells(lineup, tray, keyed))
+    log.add("{evidence.ratio().to_fixed(3).pad_start(10)}  {chart_row(evidence)}")
+    if comparison.rota?.turns[tray].taster() is some(taster) { log.add("  {taster}") }
+    log.add("\n")
   }
 
   log
+}
+
+fn unweighed(comparison: Comparison, rota: Rota) -> Text {
+  var lines = ""
+  for tray in comparison.answers.size..rota.turns.size {
+    if rota.turns[tray] is :answered(taster, keyed) {
+      lines.add("{answer_cells(comparison.plan.lineup, tray, keyed)}  {taster}\n")
+    }
+  }
+
+  if lines.is_empty() { return "" }
+  "\nUnweighed answers, for trays after the one where it ended:\n{answer_columns}  Taster\n{lines}"
+}
+
+fn answer_cells(lineup: Lineup, tray: Size, keyed: Cup) -> Text {
+  order = lineup.orders[tray]
+  "{tray + 1}".pad_start(4)
+    + order.name.upper_ascii().pad_start(7)
+    + "{lineup.code(tray, order.odd_cup)}".pad_start(6)
+    + "{lineup.code(tray, keyed)}".pad_start(7)
+    + (if keyed == order.odd_cup { "right" } else { "wrong" }).pad_start(8)
 }
 
 // Marks the evidence between its limits, on a log scale. It's on a limit only if it has reached it.

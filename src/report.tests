@@ -1,6 +1,7 @@
 import json
 import ./evidence { Limits }
-import ./samples { prepared, tasted }
+import ./panel { Panel }
+import ./samples { prepared, take_tray, taste_as, tasted, with_panel }
 import ./trays { Lineup }
 
 test "a final report gives the finding, the plan and every answer" {
@@ -53,4 +54,83 @@ test "any comparison can be reported" (limits: Limits, marks: List<Bool>) {
   }
 
   expect report(comparison).count("*") == comparison.answers.size
+}
+
+test "an open report says who has answered, who holds a tray, and what's being waited for" {
+  var open = with_panel()
+  _ = (take_tray(edit open, "Chen"), take_tray(edit open, "Asha"))
+  taste_as(edit open, "Ben", each("++", "+-", "--"))
+  _ = take_tray(edit open, "Ben")
+  expect open.release("Asha") == 2
+  expect report(open) == """
+    More tasting is needed: this comparison is still open.
+    Trays answered: 2. The score stays hidden until it ends.
+
+    Asha has answered 0 trays.
+    Ben has answered 2 trays, and holds tray 5.
+    Chen has answered 0 trays, and holds tray 1.
+
+    Answers are waiting for tray 1, which Chen holds.
+    Answers are waiting for tray 2, which nobody holds.
+
+    Tea A: Rack dried
+    Tea B: Solar dried
+    Seeking a difference that 50.0% of tasters would notice, in at most 12 trays.
+    Limits set for risks of 5.0% (a false difference) and 10.0% (a missed one).
+    Panel: Asha, Ben, Chen
+    There's no limit to how many trays each taster may answer.
+
+    """
+}
+
+test "a held tray isn't being waited for until a later one is answered" {
+  var open = with_panel()
+  taste_as(edit open, "Ben", "+")
+  _ = (take_tray(edit open, "Chen"), take_tray(edit open, "Asha"))
+  expect report(open).contains("Ben has answered 1 tray.") and not report(open).contains("waiting")
+}
+
+test "a panel's final report scores each taster, and lists the unweighed answers apart" {
+  lineup = json.decode<Lineup>(
+    `{"orders":["aab","baa","bab","abb","aba"],"codes":[101,102,103,201,202,203,301,302,303,401,402,403,501,502,503]}`
+  )
+  limits = Limits { alpha: 40, beta: 20, noticing: 50 }
+  panel = Panel { names: ["Chen", "Asha", "Ben"], max_each: 3 }
+  var comparison = Comparison.new(Plan { tea_a: "Rack", tea_b: "Solar", limits, lineup, panel })
+  taste_as(edit comparison, "Asha", "-")
+  _ = take_tray(edit comparison, "Asha")
+  taste_as(edit comparison, "Ben", "+")
+  _ = take_tray(edit comparison, "Chen")
+  taste_as(edit comparison, "Ben", "-")
+  taste_as(edit comparison, "Asha", "+")
+  expect report(comparison) == """
+    A difference was found.
+    The evidence reached its upper limit: tasters can tell the teas apart.
+
+    Tea A: Rack
+    Tea B: Solar
+    Seeking a difference that 50.0% of tasters would notice, in at most 5 trays.
+    Limits set for risks of 40.0% (a false difference) and 20.0% (a missed one).
+    Panel: Chen, Asha, Ben
+    Each taster may answer at most 3 trays.
+
+    Right answers: 2 of 3, where guessing averages 1.0.
+    Evidence: 2.000, with limits of 0.333 and 2.000.
+    That's how many times likelier the answers are with that difference than none.
+
+    Each taster's right answers, out of their weighed trays:
+    Chen: 0 of 0
+    Asha: 1 of 2
+    Ben: 1 of 1
+
+    Tray  Order   Odd  Keyed  Answer  Evidence  alike                 different  Taster
+       1    AAB   103    101   wrong     0.500  |      *                      |  Asha
+       2    BAA   201    201   right     1.000  |                 *           |  Asha
+       3    BAB   302    302   right     2.000  |                             *  Ben
+
+    Unweighed answers, for trays after the one where it ended:
+    Tray  Order   Odd  Keyed  Answer  Taster
+       5    ABA   502    503   wrong  Ben
+
+    """
 }
