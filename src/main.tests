@@ -523,3 +523,167 @@ test "a release that's refused exits with 1, and changes nothing" with scenarios
     expect read_file("t") == before
   })
 }
+
+// A right answer doubles the evidence and a wrong one halves it. The limits are 18 and 2/19.
+fn with_a_panel(settings: Str = "--trays 12", scene: fn()) {
+  on_a_machine(() => {
+    expect run_command("new t --panel Asha,Ben,Chen --noticing 50 {settings}").exit_code == 0
+    scene()
+  })
+}
+
+fn open_list() -> HostProcess { open_screen("t", "Who is tasting?") }
+
+fn keys_for(name: Str) -> Text {
+  place = ["Asha", "Ben", "Chen"].find(name) else panic("that name isn't on the panel")
+  "\x1b[A".repeat(2) + "\x1b[B".repeat(place) + "\r"
+}
+
+// Chooses the name, and expects that tray to come up with it, and with the sheet's codes.
+fn take_tray(app: HostProcess, name: Str, number: Int) {
+  press(app, keys_for(name), "for {name}")
+  row = sheet_rows("t")[number - 1]
+  numbers = screen_of(app).words().filter(word => word.to_int() is not none).join(" ")
+  expect numbers == "{number} {row[1]} {row[3]} {row[5]}"
+}
+
+fn screen_with(name: Str, number: Int) -> HostProcess {
+  app = open_list()
+  take_tray(app, name, number)
+  app
+}
+
+// Answers the tray that's up, going by the printed sheet, and returns the screen that follows.
+fn answer_tray(app: HostProcess, number: Int, mark: u8) -> Text {
+  row = sheet_rows("t")[number - 1]
+  odd = if row[2] == row[4] { 2 } else if row[2] == row[6] { 1 } else { 0 }
+  press(app, ["l", "m", "r"][if mark == '+' { odd } else { (odd + 1) % 3 }], "Thank you")
+  expect screen_of(app).contains("Who is tasting?")
+  screen_of(app)
+}
+
+fn taste_trays(app: HostProcess, name: Str, first: Int, marks: Str) {
+  for count, mark in marks.bytes {
+    take_tray(app, name, first + count)
+    _ = answer_tray(app, first + count, mark)
+  }
+}
+
+fn expect_report(parts: [Str]) {
+  printed = run_command("report t")
+  expect printed.exit_code == 0
+  for part in parts { expect printed.stdout.contains(part) }
+}
+
+test "a panel gets trays in the order they ask, and the first of two screens counts"
+    with scenarios {
+  with_a_panel(() => {
+    (_ben, asha, _chen) = (screen_with("Ben", 1), screen_with("Asha", 2), screen_with("Chen", 3))
+    fourth = screen_with("Asha", 2)
+    press(asha, "l", "Thank you")
+    saved = read_file("t")
+    press(fourth, "r", "wasn't counted")
+    expect read_file("t") == saved and saved?.contains(`{"answered":["Asha","left"]}`) == true
+  })
+}
+
+test "quick answers wait for a slow taster's tray" with scenarios {
+  with_a_panel(() => {
+    asha = screen_with("Asha", 1)
+    taste_trays(open_list(), "Ben", 2, "+++++")
+    expect_report(["still open", "Ben has answered 5", "waiting for tray 1, which Asha holds"])
+
+    chen = screen_with("Chen", 7)
+    _ = answer_tray(asha, 1, '-')
+    expect_report(["still open"])
+    _ = answer_tray(chen, 7, '+')
+    expect_report(["A difference was found.", "Right answers: 6 of 7", "Evidence: 32.000"])
+    expect_report(["Asha: 0 of 1\nBen: 5 of 5\nChen: 1 of 1\n"])
+  })
+}
+
+test "a slow answer can end the comparison before trays that are answered or held" with scenarios {
+  with_a_panel(() => {
+    asha = screen_with("Asha", 1)
+    taste_trays(open_list(), "Ben", 2, "---++")
+    chen = screen_with("Chen", 7)
+    _ = answer_tray(asha, 1, '-')
+    expect_report(["No difference was found.", "Right answers: 0 of 4"])
+    expect_report(["Asha: 0 of 1\nBen: 0 of 3\nChen: 0 of 0\n"])
+
+    (_, some(apart)) =
+      run_command("report t").stdout.cut_text("Unweighed") else panic("Ben has two")
+    rows = apart.lines()[2..].map(line => line.words().map(word => Text(word)))
+    expect rows.map(words => "{words[0]} {words[4]} {words[5]}") == ["5 right Ben", "6 right Ben"]
+
+    saved = read_file("t")
+    press(chen, "l", "This tasting is over")
+    press(asha, "\r", "This tasting is over")
+    press(open_list(), keys_for("Chen"), "This tasting is over")
+    expect run_command("release t Chen").exit_code == 1 and read_file("t") == saved
+  })
+}
+
+test "a released tray goes to the next taster, and not back to the last" with scenarios {
+  with_a_panel(() => {
+    (asha, _ben) = (screen_with("Asha", 1), screen_with("Ben", 2))
+    expect run_command("release t asha") == CommandResult {
+      stdout: "Tray 1 is free. Pour it afresh, with the same codes and serving order.\n",
+    }
+
+    expect run_command("release t asha").exit_code == 1
+
+    _chen = screen_with("Chen", 1)
+    press(asha, "m", "wasn't counted")
+    take_tray(asha, "Asha", 3)
+    expect_report(["Trays answered: 0."])
+  })
+}
+
+test "a tray stays held when its screen is killed, or left by Esc" with scenarios {
+  with_a_panel(() => {
+    screen_with("Asha", 1).signal(:kill)
+    app = screen_with("Ben", 2)
+    press(app, "\x1b", "Who is tasting?")
+    app.type_text("l")
+    wait(2s)
+    take_tray(app, "Asha", 1)
+    expect_report(["Trays answered: 0.", "Asha has answered 0 trays, and holds tray 1."])
+    expect_report(["Ben has answered 0 trays, and holds tray 2."])
+  })
+}
+
+test "a taster stops at their share, of which a released tray uses none" with scenarios {
+  with_a_panel("--trays 12 --each 4", () => {
+    _left = screen_with("Asha", 1)
+    expect run_command("release t Asha").exit_code == 0
+    asha = open_list()
+    taste_trays(asha, "Asha", 1, "+-+-")
+    press(asha, keys_for("Asha"), "had your share")
+    _ = screen_with("Ben", 5)
+  })
+}
+
+test "a panel can run out of trays" with scenarios {
+  with_a_panel("--trays 2", () => {
+    (asha, ben) = (screen_with("Asha", 1), screen_with("Ben", 2))
+    press(open_list(), keys_for("Chen"), "No tray is free")
+    _ = (answer_tray(ben, 2, '+'), answer_tray(asha, 1, '+'))
+    expect_report(["More tasting is needed.\n", "Right answers: 2 of 2", "Evidence: 4.000"])
+  })
+}
+
+test "a half-finished file from before panels carries on, with no names" with scenarios {
+  on_a_machine(() => {
+    old_file =
+      `{"plan":{"tea_a":"Rack","tea_b":"Solar","limits":{"alpha":5.0,"beta":10.0,"noticing":30.0},`
+        + `"lineup":{"orders":["aab","bab"],"codes":[101,102,103,104,105,106]}},"answers":["right"]}`
+    write_file("t", old_file)
+    expect run_command("release t Asha").exit_code == 1 and read_file("t") == old_file
+
+    app = open_screen("t", "Tray 2")
+    press(app, "m", "This tasting is over")
+    expect not app.terminal_output().contains("Who")
+    expect read_file("t") == old_file.replace(`"right"`, `"right","middle"`) + "\n"
+  })
+}
