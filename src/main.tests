@@ -1,8 +1,8 @@
 // These tests run the real main on a simulated machine.
 import extra/tui
 import server/scenarios {
-  CommandResult, HostProcess, becomes_true, main_host, power_loss, read_file, run_command,
-  set_disk_fault, start_command, wait, write_file,
+  CommandResult, HostProcess, becomes_true, check_all_or_nothing, check_concurrent, main_host,
+  power_loss, read_file, run_command, set_disk_fault, start_command, wait, write_file,
 }
 
 fn on_a_machine(scene: fn()) { scenarios.run(main, autostart: false, scene) }
@@ -685,5 +685,122 @@ test "a half-finished file from before panels carries on, with no names" with sc
     press(app, "m", "This tasting is over")
     expect not app.terminal_output().contains("Who")
     expect read_file("t") == old_file.replace(`"right"`, `"right","middle"`) + "\n"
+  })
+}
+
+// Returns all that tasters and the organizer see while Asha and Ben answer three trays.
+fn seen_by_panel(marks: Str) -> List<Text> {
+  (asha, ben) = (screen_with("Asha", 1), screen_with("Ben", 2))
+  var seen: List<Text> = [screen_of(asha), screen_of(ben), answer_tray(ben, 2, marks[1])]
+  seen.push(run_command("report t").stdout)
+  seen.push(answer_tray(asha, 1, marks[0]))
+  take_tray(asha, "Asha", 3)
+  seen.push(screen_of(asha))
+  seen.push(answer_tray(asha, 3, marks[2]))
+  seen.push(run_command("report t").stdout)
+  seen
+}
+
+test "a panel's screens and open reports are the same whatever the answers" with scenarios {
+  with_a_panel(() => {
+    fresh = read_file("t") else panic("it was just made")
+    seen = seen_by_panel("+++")
+    for marks in ["---", "+-+", "-+-"] {
+      write_file("t", fresh)
+      expect seen_by_panel(marks) == seen
+    }
+  })
+}
+
+test "screens that ask at the same moment get different trays, and all count" with scenarios {
+  with_a_panel(() => {
+    screens = ["Asha", "Ben", "Chen"][..].map(name => (open_list(), name))
+    for (app, name) in screens { app.type_text(keys_for(name)) }
+    for (app, name) in screens { press(app, "", "for {name}") }
+    for number in 1..=3 {
+      expect screens.count(((app, _)) => screen_of(app).contains("Tray {number}")) == 1
+    }
+
+    for (app, _) in screens { app.type_text("l") }
+    for (app, _) in screens { press(app, "", "Thank you") }
+    expect_answers("t", `["left","left","left"]`)
+  })
+}
+
+test "whatever fails, a tray that came up stays held, and a thanked answer is kept" with scenarios {
+  with_a_panel("--trays 2", () => {
+    (was_served, was_thanked) = simulate(() => {
+      app = start_command("taste t", has_terminal: true)
+      var served = false, thanked = false
+      for _ in 0..6 {
+        wait(600ms)
+        screen = screen_of(app)
+        thanked = thanked or screen.contains("Thank you")
+        if screen.contains("Tray 1") {
+          served = true
+          app.type_text("m")
+        } else if screen.contains("Who is tasting?") and not served {
+          app.type_text("\r")
+        }
+      }
+
+      (served, thanked)
+    })
+
+    power_loss()
+
+    saved = read_file("t") else panic("the file has gone")
+    is_answered = saved.contains(`[{"answered":["Asha","middle"]},"free"]`)
+    is_held = saved.contains(`[{"held":"Asha"},"free"]`)
+    expect is_answered or not was_thanked
+    expect if was_served {
+      is_answered or is_held
+    } else {
+      is_held or saved.contains(`["free","free"]`)
+    }
+
+    // Nothing that the fault left behind keeps her from carrying on.
+    _ = screen_with("Asha", 1 + Int(is_answered))
+  })
+}
+
+test "a release is saved whole or not at all, and two can't free one tray" with scenarios {
+  is_interrupted = each(false, true)
+  with_a_panel("--trays 2", () => {
+    app = screen_with("Asha", 1)
+    app.type_text("q")
+    expect app.wait_for_exit(5s) == 0
+    if is_interrupted {
+      check_all_or_nothing("release t Asha", reads: ["report t"])
+    } else {
+      check_concurrent("release t Asha", "release t asha", reads: ["report t"])
+    }
+  })
+}
+
+test "a tray that can't be saved as held doesn't come up" with scenarios {
+  with_a_panel(() => {
+    app = open_list()
+    set_disk_fault(:full)
+    press(app, "\r", "Fetch the organizer")
+    wait(2s)
+    expect screen_of(app).contains("Who is tasting?")
+    set_disk_fault(:ok)
+    take_tray(app, "Ben", 1)
+
+    press(app, "\x1b", "Who is tasting?")
+    write_file("t", `{"Solar":1}`)
+    press(app, "\r", "file is damaged")
+    expect not app.terminal_output().contains("Solar") and read_file("t") == `{"Solar":1}`
+  })
+}
+
+test "a command that was pasted before the list opened takes no tray" with scenarios {
+  with_a_panel(() => {
+    fresh = read_file("t")
+    app = start_command("taste t", has_terminal: true)
+    press(app, "./oddcup report t\n", "Who is tasting?")
+    wait(2s)
+    expect read_file("t") == fresh
   })
 }
