@@ -1,5 +1,6 @@
 #!/usr/bin/env python3
-"""Runs the built program, $PROGRAM, on a pseudo-terminal: a short tasting, and the longest one."""
+"""Runs the built program, $PROGRAM, on pseudo-terminals: short, long and panel tastings."""
+import atexit
 import fcntl
 import json
 import os
@@ -31,31 +32,41 @@ def odd_cup(order):
     return next(cup for cup in range(3) if order.count(order[cup]) == 1)
 
 
-def taste(file, trays):
-    """Keys the odd cup of each tray, and expects that to end the comparison."""
-    keyboard, terminal = pty.openpty()
-    settings = termios.tcgetattr(keyboard)
-    fcntl.ioctl(terminal, termios.TIOCSWINSZ, struct.pack("4H", 24, 80, 0, 0))
-    program = subprocess.Popen([PROGRAM, "taste", file], stdin=terminal, stdout=terminal)
+class Screen:
+    """A tasting screen on a terminal of its own, which is killed if it's left open."""
 
-    def wait_for(text):
+    def __init__(self, file):
+        self.keyboard, terminal = pty.openpty()
+        self.settings = termios.tcgetattr(self.keyboard)
+        fcntl.ioctl(terminal, termios.TIOCSWINSZ, struct.pack("4H", 24, 80, 0, 0))
+        self.program = subprocess.Popen([PROGRAM, "taste", file], stdin=terminal, stdout=terminal)
+        atexit.register(self.program.kill)
+
+    def press(self, keys):
+        os.write(self.keyboard, keys.encode())
+
+    def wait_for(self, text):
         shown, deadline = b"", time.monotonic() + 30
         while text.encode() not in ESCAPE_SEQUENCE.sub(b" ", shown):
             assert time.monotonic() < deadline, (text, shown)
-            if select.select([keyboard], [], [], 1)[0]:
-                shown += os.read(keyboard, 4096)
+            if select.select([self.keyboard], [], [], 1)[0]:
+                shown += os.read(self.keyboard, 4096)
         assert b"drying" not in shown, shown
 
-    try:
-        for codes, order in trays:
-            wait_for(codes[2])
-            os.write(keyboard, "lmr"[odd_cup(order)].encode())
-        wait_for("over.")
-        os.write(keyboard, b"q")
-        assert program.wait(30) == 0
-        assert termios.tcgetattr(keyboard) == settings, "the terminal wasn't put back"
-    finally:
-        program.kill()
+    def close(self):
+        self.press("q")
+        assert self.program.wait(30) == 0
+        assert termios.tcgetattr(self.keyboard) == self.settings, "the terminal wasn't put back"
+
+
+def taste(file, trays):
+    """Keys the odd cup of each tray, and expects that to end the comparison."""
+    screen = Screen(file)
+    for codes, order in trays:
+        screen.wait_for(codes[2])
+        screen.press("lmr"[odd_cup(order)])
+    screen.wait_for("over.")
+    screen.close()
 
 
 run("new", "short.json")
@@ -78,3 +89,44 @@ taste("long.json", trays[2998:])
 report = run("report", "long.json")
 right = sum(odd_cup(order) == 0 for _, order in trays[:2998]) + 2
 assert report.startswith("More tasting is needed.\n") and f"{right} of 3000" in report
+
+# The largest panel takes the last 40 trays of the longest comparison, on 40 screens.
+names = [f"Taster number {number:06}" for number in range(40)]
+run("new", "panel.json", "--trays", "3000", "--noticing", "0.1", "--panel", ",".join(names),
+    "--each", "75")
+trays = read_sheet("panel.json")
+with open("panel.json") as file:
+    saved = json.load(file)
+saved["answers"] = ["left"] * 2960
+saved["turns"][:2960] = [{"answered": [names[tray % 40], "left"]} for tray in range(2960)]
+with open("panel.json", "w") as file:
+    json.dump(saved, file)
+
+screens = [Screen("panel.json") for _ in names]
+for screen in screens:
+    screen.wait_for("tasting")
+for place, screen in enumerate(screens):
+    screen.press("\x1b[B" * place + "\r")
+    screen.wait_for("coming")
+assert f"{names[39]} has answered 74 trays, and holds tray 3000." in run("report", "panel.json")
+assert run("release", "panel.json", names[39].upper()).startswith("Tray 3000 is free.")
+
+for screen, (codes, _) in zip(screens, trays[2960:]):
+    screen.wait_for(codes[2])
+screens[39].press("l")
+screens[39].wait_for("counted")
+screens[39].press("\r")
+screens[39].wait_for(trays[2999][0][2])
+
+# The answers come in backward, so all 40 are weighed at the last key.
+for screen, (_, order) in reversed(list(zip(screens, trays[2960:]))):
+    screen.press("lmr"[odd_cup(order)])
+    screen.wait_for("Thank")
+for screen in screens:
+    screen.close()
+
+report = run("report", "panel.json")
+assert report.startswith("More tasting is needed.\n")
+for place, name in enumerate(names):
+    right = sum(odd_cup(order) == 0 for _, order in trays[place:2960:40]) + 1
+    assert f"\n{name}: {right} of 75\n" in report
