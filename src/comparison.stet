@@ -103,7 +103,14 @@ pub fn Comparison.resume(plan: Plan, turns: List<Turn>) -> Comparison? {
   rota = try Rota.of(try plan.panel, turns)
   var answers = List<Cup>(), evidence = Evidence.new(plan.limits)
   weigh_waiting(plan, turns, edit answers, edit evidence)
-  Comparison { plan, answers, evidence, rota }
+  resumed = Comparison { plan, answers, evidence, rota }
+  prove every kept: Comparison {
+    if kept.plan == plan and kept.rota?.turns == turns { resumed.answers == kept.answers }
+  } by {
+    the_turns_settle_what_is_weighed(resumed, kept)
+  }
+
+  resumed
 }
 
 // Returns none while the comparison is still open.
@@ -207,9 +214,30 @@ fn weigh(plan: Plan, cup: Cup, edit answers: List<Cup>, edit evidence: Evidence)
 
 // Weighs each answer that no earlier tray is keeping waiting, and stops if the comparison ends.
 fn weigh_waiting(plan: Plan, turns: [Turn], edit answers: List<Cup>, edit evidence: Evidence) {
+  proved require turns.size == plan.lineup.orders.size
+  proved require is_partly_weighed(plan, turns, answers, evidence)
+  claim is_partly_weighed(plan, turns, answers, evidence)
+  claim is_weighed_in_order(plan, answers, turns)
+  claim (old answers).is_prefix_of(answers)
+
   while finding_from(plan, evidence) is none and turns[answers.size].cup() is some(cup) {
+    invariant is_partly_weighed(plan, turns, answers, evidence)
+    invariant (old answers).is_prefix_of(answers)
+
     weigh(plan, cup, edit answers, edit evidence)
   }
+}
+
+// Whether `answers` are the first of the turns' cups, none is past the end, and they've been
+// scored.
+spec fn is_partly_weighed(plan: Plan, turns: [Turn], answers: [Cup], evidence: Evidence) -> Bool {
+  answers.size <= turns.size
+    and answers.size <= plan.lineup.orders.size
+    and (every tray, cup in answers { turns[tray].cup() == cup })
+    and (every count in 0..answers.size { finding_after(plan, answers[..count]) is none })
+    and evidence.limits == plan.limits
+    and evidence.right == right_among(plan, answers)
+    and evidence.right + evidence.wrong == answers.size
 }
 
 // Gives the taster the tray that they hold, or else the lowest that's free.
@@ -295,4 +323,39 @@ pub proof fn a_card_reveals_nothing(first: Comparison, second: Comparison) {
   require first.answers.size == second.answers.size
 
   claim if first.next_card() is some(card) and second.next_card() is some(other) { card == other }
+}
+
+// However the answers arrived, two panels on one plan that have the same turns weigh the same ones.
+proof fn the_turns_settle_what_is_weighed(first: Comparison, second: Comparison) {
+  require first.plan == second.plan
+  require first.rota is some(rota) and second.rota?.turns == rota.turns
+
+  claim first.answers == second.answers
+
+  size = min(first.answers.size, second.answers.size)
+  prove first.answers[..size] == second.answers[..size]
+}
+
+// Take a panel's comparison, and one with no panel that's given the same answers one by one, in
+// tray order, until it ends or comes to a tray with no answer. The two have weighed the same trays,
+// and have the same finding.
+pub proof fn the_order_of_arrival_changes_nothing(panel: Comparison, in_order: Comparison) {
+  require in_order.rota is none
+  require in_order.plan.limits == panel.plan.limits and in_order.plan.lineup == panel.plan.lineup
+  require panel.rota is some(rota)
+    and (every tray, cup in in_order.answers { rota.turns[tray].cup() == cup })
+    and (finding_after(in_order.plan, in_order.answers) is not none
+      or rota.turns[in_order.answers.size].cup() is none)
+
+  claim panel.answers == in_order.answers and panel.finding() == in_order.finding()
+
+  size = min(panel.answers.size, in_order.answers.size)
+  prove panel.answers[..size] == in_order.answers[..size]
+  the_score_depends_only_on_the_lineup(panel.plan, in_order.plan, panel.answers[..size])
+}
+
+proof fn the_score_depends_only_on_the_lineup(first: Plan, second: Plan, answers: [Cup]) {
+  require first.lineup == second.lineup and answers.size <= first.lineup.orders.size
+
+  claim right_among(first, answers) == right_among(second, answers)
 }

@@ -129,6 +129,10 @@ fn ask<R: Copy + Owned, E>(
   contents: [u8],
   decide: readonly fn([u8]) -> Change<R> fails E,
 ) -> Change<R> {
+  claim if succeeds {
+    decide(contents) returns change and identical(change, result)
+  }
+
   decide(contents)
 }
 
