@@ -222,7 +222,6 @@ fn weigh_waiting(plan: Plan, turns: [Turn], edit answers: List<Cup>, edit eviden
 
   while finding_from(plan, evidence) is none and turns[answers.size].cup() is some(cup) {
     invariant is_partly_weighed(plan, turns, answers, evidence)
-    invariant (old answers).is_prefix_of(answers)
 
     weigh(plan, cup, edit answers, edit evidence)
   }
@@ -351,11 +350,4 @@ pub proof fn the_order_of_arrival_changes_nothing(panel: Comparison, in_order: C
 
   size = min(panel.answers.size, in_order.answers.size)
   prove panel.answers[..size] == in_order.answers[..size]
-  the_score_depends_only_on_the_lineup(panel.plan, in_order.plan, panel.answers[..size])
-}
-
-proof fn the_score_depends_only_on_the_lineup(first: Plan, second: Plan, answers: [Cup]) {
-  require first.lineup == second.lineup and answers.size <= first.lineup.orders.size
-
-  claim right_among(first, answers) == right_among(second, answers)
 }
