@@ -5,6 +5,10 @@ import ./trays { Card, Cup }
 pub type Turn = free | held(TasterName) | answered(TasterName, Cup)
 
 pub fn Turn.taster(self) -> TasterName? {
+  claim every name: TasterName {
+    (result == name) == (self == :held(name) or Cup.all.any(cup => self == :answered(name, cup)))
+  }
+
   match self {
     :free => none
     :held(taster) | :answered(taster, _) => taster
@@ -12,6 +16,9 @@ pub fn Turn.taster(self) -> TasterName? {
 }
 
 pub fn Turn.cup(self) -> Cup? {
+  claim (result is none) == (self is :free | :held(_))
+  claim if self is :answered(_, keyed) { result == keyed }
+
   if self is :answered(_, cup) { cup } else { none }
 }
 
