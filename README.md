@@ -22,49 +22,71 @@ Runs a blind triangle test of two teas. Each tray has three coded cups, two alik
 | `--noticing` | 30 | Seek a difference that this percentage of tasters would notice, while the rest guess |
 | `--alpha` | 5 | The risk, in percent, of finding a difference that isn't there |
 | `--beta` | 10 | The risk, in percent, of ruling out one that is |
+| `--panel` | none | 2 to 40 tasters' names, with commas between them |
+| `--each` | no limit | The most trays that one of the panel may answer. The shares have to add up to `--trays` |
 
 The test is Wald's sequential probability ratio test. With `--noticing` as a fraction d, the evidence starts at 1, and is multiplied by 1 + 2d for a right answer and by 1 − d for a wrong one. Its limits are (1 − β)/α and β/(1 − α). Those only approximate the two risks, so go by the chances that `new` prints, which suppose that answers are independent. They aren't if tasters spread their guesses on purpose, since the trays are balanced too. At the defaults, someone who just keys L, M and R in turn finds a difference 6.0% of the time, where `new` prints 3.80%. So ask tasters to judge each tray by itself.
+
+## Tasting side by side
+
+    ./oddcup new drying.json --panel "Asha,Ben,Chen" --each 25
+    ./oddcup taste drying.json          # on as many screens as you like
+    ./oddcup release drying.json Asha   # if she leaves with a tray
+
+With a panel, **taste** opens on "Who is tasting?". A taster chooses their name with **Up**, **Down** and **Enter**, and gets the tray that they hold, or else the lowest that's free. It stays theirs until it's answered or released, even if the screen is closed. **Esc** or an answer returns to the list. **release** frees a taster's tray, which you then pour afresh.
+
+Answers are saved as they come, but weighed in tray order, so one unanswered tray keeps all the later ones waiting. While the comparison is open, **report** says who holds that tray, and how many each taster has answered. The final report gives each taster's score, and lists apart any answers for trays after the one where it ended.
+
+Leave some slack in `--each`. If a taster goes home and the others have had their share, nobody can answer the trays that are left.
 
 ## What's proved
 
 The proofs take the claims of Stet's libraries as given. Most are about calls that return, so they don't rule out a crash.
 
 **Preparing**
-- A comparison is created with the teas, tray count and limits that were read from the command line. Which option fills which setting, and the defaults, are only tested.
+- A comparison is created with the teas, tray count, limits and panel that were read from the command line. Which option fills which setting, the defaults, and how `--panel` and `--each` are read, are only tested.
 - Its two teas have different names.
 - Its orders are drawn from a new random seed of 64 bits, and its codes from another. That the shuffles make good use of those is only tested.
 - Each complete run of six trays uses all six serving orders once, and no two cups share a code.
 - Every tray has two cups alike, and the one that's scored as odd is the other.
-- The sheet lists every tray once, in order, with its card's codes from left to right and the tea for each. A card is all that the screen is told of a tray: its number and its codes.
+- The sheet lists every tray once, in order, with its card's codes from left to right and the tea for each. A card is all that the screen is told of a tray: its number, its codes and any holder's name.
 
 **Tasting**
-- The card that describes the waiting tray depends only on the codes and on how many trays have been answered, and not on the teas, the orders or the score.
-- The only card that the screen draws is the one that a key would answer, no key answers a card that isn't drawn, and a key submits it once. Between trays, and after the end, nothing is submitted. The proof stops at the card that's handed over for drawing, and starts again at the cup that a key was taken to mean.
+- With no panel, the card that describes the waiting tray depends only on the codes and on how many trays have been answered, and not on the teas, the orders or the score.
+- The only card that the screen draws is the one that a key would answer, no key answers a card that isn't drawn, and a key submits it once. Between trays, on the list of names, and on the closing screen, nothing is submitted. The proof stops at the card that's handed over for drawing, and starts again at the cup that a key was taken to mean.
 - The screen is told that an answer counted only once it's been saved. If saving fails, the screen keeps the tray.
-- An answer is accepted just when it's for the tray that's waiting. It's added once, and changes neither the plan nor an earlier answer.
-- A comparison ends exactly when its evidence, worked out with no rounding, is at or beyond a limit, or its trays have all been answered. Its finding is "difference" just when that's the upper limit, and no answer is taken afterward.
+- An answer is accepted just when the comparison is open and it's for the tray that's waiting, or with a panel, for the tray that its taster holds. It's added once, and changes neither the plan nor an earlier answer.
+- A comparison ends exactly when its evidence, worked out in tray order with no rounding, is at or beyond a limit, or its trays have all been answered. Its finding is "difference" just when that's the upper limit, and no answer is taken afterward.
+
+**With a panel**
+- No tray has two holders, nobody holds two trays, and nobody's held and answered trays come to more than their share.
+- A taster is given the tray that they hold, or else the lowest that's neither answered nor held, with the sheet's codes. They're refused just when they aren't on the panel, have had their share, or no tray is free, or when the comparison has ended.
+- The screen brings up only the tray that was handed out for the chosen name, and only once that has been saved.
+- A tray stops being held only by its holder's answer, or by `release` with their name. A release succeeds just when the comparison is open and that taster holds a tray, and it changes nothing else.
+- In whatever order answers arrive, the trays that are weighed and the finding are those of the same answers given one by one in tray order. Answers for later trays are kept.
 
 **Saving**
-- The bytes that are saved for a comparison read back with the same plan, answers and finding.
-- The program writes a file only to create a comparison, or to save what that file held with at most the keyed answer added. These proofs stop at the calls that read and write the disk.
+- The bytes that are saved for a comparison read back with the same plan, answers, tasters, holders and finding.
+- The program writes a file only to create a comparison, or to save what that file held with at most one change: the keyed answer added, or one tray handed out or released. These proofs stop at the calls that read and write the disk.
 
 **Reporting**
 - The report opens with "A difference was found" just when the answers reached the upper limit, with "No difference was found" just when they reached the lower one, and otherwise with "More tasting is needed".
-- An open comparison's report depends only on its plan and its number of answers.
+- An open comparison's report depends only on its plan, its number of answers, and who holds or has answered each tray. It doesn't depend on any cup that was keyed.
 
 ## What's checked as it runs
 
-Each time a file is read, it's refused if a run is unbalanced, two cups share a code, a setting is out of range, or an answer comes after the end.
+Each time a file is read, it's refused if a run is unbalanced, two cups share a code, a setting is out of range, an answer is weighed after the end, or a panel's trays break the rules above.
 
 ## What's only tested
 
 - That the screen shows the card's codes in order, that the letter shown with a code chooses that cup, and that no cup's label stands out.
 - That a key answers just when the tray's number and codes are shown whole, which takes 30 columns by 8 rows.
-- That the screen, with its warnings, shows nothing else of a comparison, and looks the same for every finding.
+- That the screen, with its warnings, shows nothing else of a comparison, and looks the same for every finding and every taster's score.
+- The list of names and its keys, the holder's name on a tray, and the wording of each refusal.
 - That the next tray does come up, and that it isn't answered by a key that's held, typed before the screen opened or during Ctrl-Z, or pressed while the program was frozen between trays.
 - That orders are drawn evenly, and that one run doesn't foretell another.
-- The sheet's heading and totals, the report below its first line, and the chances from `new`.
-- That saving and loading succeed on a working disk, and that no acknowledged answer is lost to a kill, a power cut, a full, slow or failing disk, or a second screen on the same file.
+- The sheet's heading and totals, the report below its first line, with each taster's counts and score, the number that `release` prints, and the chances from `new`.
+- That saving and loading succeed on a working disk, and that no acknowledged answer or held tray is lost to a kill, a power cut, a full, slow or failing disk, or other screens on the same file.
 - That a warning allows for an answer that did reach the file, and that a screen that's stuck in a save doesn't hang another.
 
-Nothing stops someone who can open the file from reading the teas, or editing it into another valid comparison.
+Nothing stops a taster from choosing someone else's name, or someone who can open the file from reading the teas, or editing it into another valid comparison.
