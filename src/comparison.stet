@@ -293,6 +293,10 @@ pub fn Comparison.release(edit self, name: Str) -> Int {
   edit rota = @rota else fail NotReleased.no_panel
   if has_ended { fail NotReleased.has_ended }
   taster = rota.panel.find(name) else fail NotReleased.unknown_name
+
+  // No other name on the panel matches. Without this step, the proof is slow.
+  prove every turn in rota.turns { is_held_by(turn, name) == (turn == :held(taster)) }
+
   tray = rota.release(taster) else fail NotReleased.holds_nothing
   tray + 1
 }

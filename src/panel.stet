@@ -51,6 +51,9 @@ pub fn Panel.can_answer(self, trays: Size) -> Bool {
 pub fn Panel.find(self, typed: Str) -> TasterName? {
   claim (result is none) == @names.all(name => name_key(name) != name_key(typed))
   claim if result is some(name) { @names.has(name) and name_key(name) == name_key(typed) }
+  claim every name in @names {
+    if name_key(name) == name_key(typed) { result == name }
+  }
 
   key = name_key(typed)
   @names.first_where(name => name_key(name) == key)
