@@ -1,18 +1,20 @@
 # Notes
 
 ## Open questions about the spec
-- **What if a taster leaves for good, and the others have all had their share?** `--each` is fixed with the panel, so the trays that are left can't be answered, and the comparison stays open with its score hidden. The program keeps to the share. The alternative is a way to end such a comparison as "more tasting is needed".
-- **Should a panel's screen show the end before anyone asks for a tray?** It follows the ticket to the letter: it opens on the list even after the end, and returns there even from the answer that ends the comparison. The closing screen comes up at the next name that's chosen, or cup that's keyed.
+- **Should the CSV of an open comparison give its score?** The ticket makes no exception for one, but all its cases have ended, and it doesn't lift rule 3. So until the end, each saved answer has its row, with `keyed`, `answer` and `evidence` empty. `keyed` is among them because it gives the score when it's set beside `odd` or the sheet. Filling them in would let someone give up on a comparison for how it's going.
+- **Should a name that looks like a formula be marked as text in the CSV?** The ticket gives each cell exactly, so a tea or a taster whose name begins with `=`, `+`, `-` or `@` is written as it is, and a spreadsheet may run it.
 
 ## Rules that must always hold
 1. Every tray has two cups of one tea and one of the other, and each complete run of six trays uses all six serving orders once.
 2. The pouring sheet and the scoring agree on which cup is odd, and no two cups share a code.
-3. The tasting screen never reveals a tea or the running result. No screen, and no open report, reveals anyone's score.
+3. The tasting screen never reveals a tea or the running result. No screen, and no open report, as text or as CSV, reveals anyone's score.
 4. A comparison stops at the first answer, in tray order, that reaches an evidence limit, or once all its trays are answered, and at no other time. Its limits, tray count and panel don't change once it has been prepared.
 5. An answer that the screen has acknowledged is never lost or changed, and it counts once, for the tray that the taster saw.
 6. The report says that a difference was found only if the answers reached the upper limit.
 7. No tray is held by two tasters, nobody holds two or exceeds their share, and an answer is recorded only for its tray's holder.
 8. In whatever order answers arrive, the finding and the tray where it's reached are those of the same answers given one by one in tray order.
+9. Each saved answer has exactly one row in the CSV, which never disagrees with the pouring sheet or the final report.
+10. Printing the CSV changes nothing in the comparison's file.
 
 ## Other rules
 - An answer is final. There's no undo, and no way to skip a tray, so a taster who can't tell has to guess.
@@ -29,10 +31,13 @@
 - `new` refuses two teas of the same name, ignoring case and spaces at the ends. To compare a tea with itself, as a control, give it two names. A file that already has one name for both is still read.
 - Codes have three digits for up to 300 trays, and four above that. So that each cup has its own, a comparison has at most 3,000 trays.
 - Percentages have at most one decimal place. Each risk is above 0 and below 50, and `--noticing` is above 0 and below 100.
+- The CSV is UTF-8 with no byte-order mark, and its lines end with a line feed. A cell is quoted just when it has a comma or a double quote. With no answers, there's only the header.
 - The exit code is 0 whatever the finding, 1 for trouble with the file or the terminal or for a refused `release`, 2 for a wrong command line, and 130 after Ctrl-C.
 
 With a panel:
 - A panel has 2 to 40 names, all different, ignoring case. Each is trimmed, and has 1 to 20 printable characters, counted as a reader sees them. `--each` needs a panel whose shares add up to the tray count or more.
+- Shares stay fixed even if a taster leaves for good. If the others have had theirs, the comparison stays open, with its score hidden.
+- The screen opens on the list even after the end, and returns there from the deciding answer. The closing screen comes up at the next name that's chosen, or cup that's keyed.
 - A taster who holds a tray gets it again, and anyone else gets the lowest one that's neither answered nor held. Someone who has had their share is told that, even if no tray is free either.
 - A tray stays its holder's until it's answered or released, whatever becomes of the screen. A released tray keeps its codes and order, and uses none of their share.
 - A key from someone who no longer holds the tray isn't counted, and their screen says so and returns to the list. If they've taken that same tray again, a key on either screen counts.
