@@ -39,6 +39,24 @@ Answers are saved as they come, but weighed in tray order, so one unanswered tra
 
 Leave some slack in `--each`. If a taster goes home and the others have had their share, nobody can answer the trays that are left.
 
+## The answers as a spreadsheet
+
+    ./oddcup report drying.json --csv > drying.csv
+
+This saves a row for each answer, in tray order. Open it as UTF-8, with commas between the cells.
+
+| Column | Meaning |
+|-|-|
+| `tray` | Its number, from 1 |
+| `taster` | Who answered it. Empty without a panel |
+| `order` | The serving order, such as `BAA` |
+| `odd_tea` | The name of the tea in the odd cup |
+| `odd`, `keyed` | The codes of the odd cup and of the cup that was keyed |
+| `answer` | `right` or `wrong` |
+| `evidence` | The evidence after that tray. Empty for an unweighed answer |
+
+**Until the comparison ends, `keyed`, `answer` and `evidence` are empty,** since they would give away the score, so save it again afterward. Like the sheet, it shows which cups are odd, so keep it away from the tasters. Names are written as they are, and a spreadsheet may take one that begins with `=`, `+`, `-` or `@` for a formula.
+
 ## What's proved
 
 The proofs take the claims of Stet's libraries as given. Most are about calls that return, so they don't rule out a crash.

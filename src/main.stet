@@ -14,6 +14,7 @@ import ./outlook
 import ./panel { Allowance, Panel, TasterName, parse_names }
 import ./report
 import ./sheet
+import ./spreadsheet
 import ./store
 import ./trays { Card, Cup, Lineup, TrayCount }
 import ./view
@@ -24,7 +25,7 @@ type Command =
   | sheet(file: cli.File)                // print the pouring sheet
   | taste(file: cli.File)                // open the tasting screen, and carry on
   | release(file: cli.File, name: Text)  // free the tray of a taster who has left
-  | report(file: cli.File)               // print the finding, once the comparison has ended
+  | report(file: cli.File, Layout)       // print the finding, once the comparison has ended
 
 data Setup {
   tea_a: TeaName = "Usual drying",  // one tea's name
@@ -49,7 +50,12 @@ fn panel_of(list: NameList?, max_each: Allowance?) -> Panel? {
   Panel { names: try parse_names(try list), max_each }
 }
 
+data Layout {
+  csv: Bool,  // print the answers as CSV instead
+}
+
 Command is cli.Cli
+Layout is cli.Cli
 
 Setup is cli.Cli {
   tea_a as "--tea-a NAME",
@@ -256,6 +262,8 @@ fn print_report(path: Path) {
   io.write_stdout(report.report(store.load(path)))
 }
 
+fn print_csv(path: Path) { io.write_stdout(spreadsheet.answers_csv(store.load(path))) }
+
 fn run(command: Command) -> u8 {
   // Only `sheet` prints the sheet, and only `report` the report, each for the file that's named.
   claim before print_sheet(path) {
@@ -263,7 +271,7 @@ fn run(command: Command) -> u8 {
   }
 
   claim before print_report(path) {
-    command is :report(file) and path.display() == file.path().display()
+    command is :report(file, layout) and not layout.csv and path.display() == file.path().display()
   }
 
   // Nothing but `release` takes a tray from its holder.
@@ -272,14 +280,15 @@ fn run(command: Command) -> u8 {
   }
 
   claim if succeeds and command is :sheet(_) { print_sheet returned _ }
-  claim if succeeds and command is :report(_) { print_report returned _ }
+  claim if succeeds and command is :report(_, layout) and not layout.csv { print_report returned _ }
 
   match command {
     :new(file, setup) => prepare(file.path(), setup)
     :sheet(file) => print_sheet(file.path())
     :taste(file) => return taste(file.path())
     :release(file, name) => release(file.path(), name)
-    :report(file) => print_report(file.path())
+    :report(file, layout) if layout.csv => print_csv(file.path())
+    :report(file, _) => print_report(file.path())
   }
 
   0
