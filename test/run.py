@@ -1,6 +1,7 @@
 #!/usr/bin/env python3
 """Runs the built program, $PROGRAM, on pseudo-terminals: short, long and panel tastings."""
 import atexit
+import csv
 import fcntl
 import json
 import os
@@ -30,6 +31,22 @@ def read_sheet(file):
 
 def odd_cup(order):
     return next(cup for cup in range(3) if order.count(order[cup]) == 1)
+
+
+def check_csv(file, tasters):
+    """Expects a row for each of `tasters`, as the sheet and the final report give it."""
+    with open(file, "rb") as saved:
+        before = saved.read()
+    rows = list(csv.reader(run("report", file, "--csv").splitlines()))[1:]
+    with open(file, "rb") as saved:
+        assert saved.read() == before
+
+    log = re.findall(r"^ *(\d+) +[AB]{3} +\d+ +(\d+) +(\w+) +([\d.]+)", run("report", file), re.M)
+    trays = read_sheet(file)
+    assert len(rows) == len(log) == len(tasters)
+    for row, taster, (codes, order), (number, *score) in zip(rows, tasters, trays, log):
+        tea = {"A": "Usual drying", "B": "New drying"}[order[odd_cup(order)]]
+        assert row == [number, taster, order, tea, codes[odd_cup(order)], *score], row
 
 
 class Screen:
@@ -89,6 +106,7 @@ taste("long.json", trays[2998:])
 report = run("report", "long.json")
 right = sum(odd_cup(order) == 0 for _, order in trays[:2998]) + 2
 assert report.startswith("More tasting is needed.\n") and f"{right} of 3000" in report
+check_csv("long.json", [""] * 3000)
 
 # The largest panel takes the last 40 trays of the longest comparison, on 40 screens.
 names = [f"Taster number {number:06}" for number in range(40)]
@@ -109,6 +127,7 @@ for place, screen in enumerate(screens):
     screen.press("\x1b[B" * place + "\r")
     screen.wait_for("coming")
 assert f"{names[39]} has answered 74 trays, and holds tray 3000." in run("report", "panel.json")
+assert run("report", "panel.json", "--csv").count(",,,\n") == 2960
 assert run("release", "panel.json", names[39].upper()).startswith("Tray 3000 is free.")
 
 for screen, (codes, _) in zip(screens, trays[2960:]):
@@ -130,3 +149,4 @@ assert report.startswith("More tasting is needed.\n")
 for place, name in enumerate(names):
     right = sum(odd_cup(order) == 0 for _, order in trays[place:2960:40]) + 1
     assert f"\n{name}: {right} of 75\n" in report
+check_csv("panel.json", names * 75)
