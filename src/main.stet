@@ -262,7 +262,16 @@ fn print_report(path: Path) {
   io.write_stdout(report.report(store.load(path)))
 }
 
-fn print_csv(path: Path) { io.write_stdout(spreadsheet.answers_csv(store.load(path))) }
+fn print_csv(path: Path) {
+  claim never uses files except [files.read]
+  claim if succeeds {
+    last store.load(file) returned loaded
+      and file == path
+      and io.printed() == spreadsheet.answers_csv(loaded).bytes
+  }
+
+  io.write_stdout(spreadsheet.answers_csv(store.load(path)))
+}
 
 fn run(command: Command) -> u8 {
   // Only `sheet` prints the sheet, and only `report` the report, each for the file that's named.
@@ -274,13 +283,27 @@ fn run(command: Command) -> u8 {
     command is :report(file, layout) and not layout.csv and path.display() == file.path().display()
   }
 
+  claim before print_csv(path) {
+    command is :report(file, layout) and layout.csv and path.display() == file.path().display()
+  }
+
+  // Neither kind of report writes to any file.
+  claim if command is :report(_, _) {
+    store.create never called
+      and store.record never called
+      and store.hand_out never called
+      and store.release never called
+  }
+
   // Nothing but `release` takes a tray from its holder.
   claim before store.release(path, taster) {
     command is :release(file, name) and path.display() == file.path().display() and taster == name
   }
 
   claim if succeeds and command is :sheet(_) { print_sheet returned _ }
-  claim if succeeds and command is :report(_, layout) and not layout.csv { print_report returned _ }
+  claim if succeeds and command is :report(_, layout) {
+    if layout.csv { print_csv returned _ } else { print_report returned _ }
+  }
 
   match command {
     :new(file, setup) => prepare(file.path(), setup)

@@ -10,15 +10,39 @@ const header = "tray,taster,order,odd_tea,odd,keyed,answer,evidence\n"
 data Row { tray: Size, taster: TasterName?, keyed: Cup? = none, evidence: F64? = none }
 
 pub fn answers_csv(comparison: Comparison) -> Text {
+  claim result.bytes == header.bytes + lines_for(comparison.plan, rows_of(comparison))
+
+  rows = rows_of(comparison)
   var text: Text = header
-  for row in rows_of(comparison) { text.add(line_for(comparison.plan, row)) }
+  for at, row in rows {
+    invariant text.bytes == header.bytes + lines_for(comparison.plan, rows[..at])
+
+    text.add(line_for(comparison.plan, row))
+  }
+
   text
 }
 
+spec fn lines_for(plan: Plan, rows: [Row]) -> [u8] {
+  rows.flat_map(row => line_for(plan, row).bytes)
+}
+
 fn rows_of(comparison: Comparison) -> List<Row> {
+  // Each saved answer has exactly one row, in tray order, and there are no others.
+  claim result.map(row => row.tray) == answered_trays(comparison, comparison.plan.lineup.size())
+  claim every row in result { is_as_saved(row, comparison) }
+
+  // Nobody can tell how an open comparison is going.
+  claim if comparison.finding() is none {
+    every row in result { row.keyed is none and row.evidence is none }
+  }
+
   is_open = comparison.finding() is none
   var rows = List<Row>(), evidence = Evidence.new(comparison.plan.limits)
   for tray, order in comparison.plan.lineup.orders {
+    invariant rows.map(row => row.tray) == answered_trays(comparison, tray)
+    invariant every row in rows { is_as_saved(row, comparison) }
+
     keyed = saved_cup(comparison, tray) else continue
     taster = comparison.rota?.turns[tray].taster()
     if is_open {
@@ -35,14 +59,63 @@ fn rows_of(comparison: Comparison) -> List<Row> {
   rows
 }
 
+// Those of the first `count` trays that have an answer in the file.
+spec fn answered_trays(comparison: Comparison, count: Int) -> [Int] {
+  range_list(0, count).filter(tray => {
+    tray < comparison.answers.size or comparison.rota?.turns.get(tray) is some(:answered(_, _))
+  })
+}
+
+// Whether the row has its tray's taster, and after the end, its cup and evidence if it was weighed.
+spec fn is_as_saved(row: Row, comparison: Comparison) -> Bool {
+  has_ended = comparison.finding() is not none
+  if (row.evidence is not none) != (has_ended and row.tray < comparison.answers.size) {
+    return false
+  }
+
+  match comparison.rota {
+    some(rota) => rota.turns.get(row.tray) is some(:answered(taster, cup))
+      and row.taster == taster
+      and row.keyed == if has_ended { cup } else { none }
+    none => comparison.answers.get(row.tray) is some(cup)
+      and row.taster is none
+      and row.keyed == if has_ended { cup } else { none }
+  }
+}
+
 // The cup that was keyed for the tray, whether or not it has been weighed.
 fn saved_cup(comparison: Comparison, tray: Size) -> Cup? {
   if comparison.rota is some(rota) { rota.turns[tray].cup() } else { comparison.answers.get(tray) }
 }
 
 fn line_for(plan: Plan, row: Row) -> Text {
+  cells_for(plan, row).map(cell => escaped(cell)).join(",") + "\n"
+}
+
+fn cells_for(plan: Plan, row: Row) -> List<Text> {
+  require row.tray < plan.lineup.orders.size
+  spec card = plan.lineup.card(row.tray)
+  spec teas = plan.lineup.orders[row.tray].teas
+  claim result.size == 8 and result[0] == "{card.number}" and result[1] == (row.taster else "")
+
+  // Going by the sheet's codes and teas, the odd cup is the one whose tea is poured just once.
+  claim every cup: Cup {
+    if teas.count(tea => tea == teas[Int(cup)]) == 1 {
+      result[3] == (if teas[Int(cup)] == :a { plan.tea_a } else { plan.tea_b })
+        and result[4] == "{card.codes[Int(cup)]}"
+    }
+  }
+
+  claim match row.keyed {
+    some(cup) => result[5] == "{card.codes[Int(cup)]}"
+      and result[6] == if teas.count(tea => tea == teas[Int(cup)]) == 1 { "right" } else { "wrong" }
+    none => result[5] == "" and result[6] == ""
+  }
+
+  claim if row.evidence is none { result[7] == "" }
+
   order = plan.lineup.orders[row.tray]
-  cells: List<Text> = [
+  [
     "{row.tray + 1}",
     row.taster else "",
     order.name.upper_ascii(),
@@ -52,8 +125,6 @@ fn line_for(plan: Plan, row: Row) -> Text {
     row.keyed.map(cup => if cup == order.odd_cup { "right" } else { "wrong" }) else "",
     row.evidence?.to_fixed(3) else "",
   ]
-
-  cells.map(cell => escaped(cell)).join(",") + "\n"
 }
 
 // The csv library would also quote a name that starts with a byte-order mark. No name has a line
