@@ -88,8 +88,11 @@ The proofs take the claims of Stet's libraries as given. Most are about calls th
 - The program writes a file only to create a comparison, or to save what that file held with at most one change: the keyed answer added, or one tray handed out or released. These proofs stop at the calls that read and write the disk.
 
 **Reporting**
-- The report opens with "A difference was found" just when the answers reached the upper limit, with "No difference was found" just when they reached the lower one, and otherwise with "More tasting is needed".
+- The usual report opens with "A difference was found" just when the answers reached the upper limit, with "No difference was found" just when they reached the lower one, and otherwise with "More tasting is needed".
 - An open comparison's report depends only on its plan, its number of answers, and who holds or has answered each tray. It doesn't depend on any cup that was keyed.
+- The CSV is its header, and then one row for each saved answer, in tray order. Each row has eight cells, with its tray's number, its taster, and the odd cup's code and tea as the sheet gives them.
+- While the comparison is open, every row's last three cells are empty. After the end, they have the keyed cup's code and whether it was the odd one, and an unweighed answer has no evidence. The proof stops at the cells, before they're quoted and joined.
+- `report` changes no file, with or without `--csv`.
 
 ## What's checked as it runs
 
@@ -104,6 +107,7 @@ Each time a file is read, it's refused if a run is unbalanced, two cups share a 
 - That the next tray does come up, and that it isn't answered by a key that's held, typed before the screen opened or during Ctrl-Z, or pressed while the program was frozen between trays.
 - That orders are drawn evenly, and that one run doesn't foretell another.
 - The sheet's heading and totals, the report below its first line, with each taster's counts and score, the number that `release` prints, and the chances from `new`.
+- The CSV's column names, `order` and `evidence` figures, how its cells are quoted and joined, and that its rows agree with the final report's lines.
 - That saving and loading succeed on a working disk, and that no acknowledged answer or held tray is lost to a kill, a power cut, a full, slow or failing disk, or other screens on the same file.
 - That a warning allows for an answer that did reach the file, and that a screen that's stuck in a save doesn't hang another.
 
