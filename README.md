@@ -59,7 +59,9 @@ This saves a row for each answer, in tray order. Open it as UTF-8, with commas b
 
 ## What's proved
 
-The proofs take the claims of Stet's libraries as given. Most are about calls that return, so they don't rule out a crash.
+The proofs take the claims of Stet's libraries as given. Most don't rule out a crash or a hang.
+
+A *card* is all that the screen is told of a tray: its number, its codes and any holder's name.
 
 **Preparing**
 - A comparison is created with the teas, tray count, limits and panel that were read from the command line. Which option fills which setting, the defaults, and how `--panel` and `--each` are read, are only tested.
@@ -67,11 +69,11 @@ The proofs take the claims of Stet's libraries as given. Most are about calls th
 - Its orders are drawn from a new random seed of 64 bits, and its codes from another. That the shuffles make good use of those is only tested.
 - Each complete run of six trays uses all six serving orders once, and no two cups share a code.
 - Every tray has two cups alike, and the one that's scored as odd is the other.
-- The sheet lists every tray once, in order, with its card's codes from left to right and the tea for each. A card is all that the screen is told of a tray: its number, its codes and any holder's name.
+- The sheet lists every tray once, in order, with its card's codes from left to right and the tea for each.
 
 **Tasting**
 - With no panel, the card that describes the waiting tray depends only on the codes and on how many trays have been answered, and not on the teas, the orders or the score.
-- The only card that the screen draws is the one that a key would answer, no key answers a card that isn't drawn, and a key submits it once. Between trays, on the list of names, and on the closing screen, nothing is submitted. The proof stops at the card that's handed over for drawing, and starts again at the cup that a key was taken to mean.
+- A key can answer only the card that's on the screen, and at most once. It answers nothing between trays, on the list of names or on the closing screen. How the card is drawn, and that L, M and R do answer it with the right cup, are only tested.
 - The screen is told that an answer counted only once it's been saved. If saving fails, the screen keeps the tray.
 - An answer is accepted just when the comparison is open and it's for the tray that's waiting, or with a panel, for the tray that its taster holds. It's added once, and changes neither the plan nor an earlier answer.
 - A comparison ends exactly when its evidence, worked out in tray order with no rounding, is at or beyond a limit, or its trays have all been answered. Its finding is "difference" just when that's the upper limit, and no answer is taken afterward.
@@ -85,14 +87,16 @@ The proofs take the claims of Stet's libraries as given. Most are about calls th
 
 **Saving**
 - The bytes that are saved for a comparison read back with the same plan, answers, tasters, holders and finding.
-- The program writes a file only to create a comparison, or to save what that file held with at most one change: the keyed answer added, or one tray handed out or released. These proofs stop at the calls that read and write the disk.
+- The program writes a file only to create a comparison, or to save what that file held with at most one change: the keyed answer added, or one tray handed out or released. That the disk then keeps it is only tested.
 
 **Reporting**
 - The usual report opens with "A difference was found" just when the answers reached the upper limit, with "No difference was found" just when they reached the lower one, and otherwise with "More tasting is needed".
 - An open comparison's report depends only on its plan, its number of answers, and who holds or has answered each tray. It doesn't depend on any cup that was keyed.
-- The CSV is its header, and then one row for each saved answer, in tray order. Each row has eight cells, with its tray's number, its taster, and the odd cup's code and tea as the sheet gives them.
-- While the comparison is open, every row's last three cells are empty. After the end, they have the keyed cup's code and whether it was the odd one, and an unweighed answer has no evidence. The proof stops at the cells, before they're quoted and joined.
+- The CSV has one row for each saved answer, in tray order. Its eight cells include the tray's number, its taster, and the odd cup's code and tea as the sheet gives them.
+- While the comparison is open, every row's last three cells are empty. After the end, they have the keyed cup's code and whether it was the odd one, and an unweighed answer has no evidence.
 - `report` changes no file, with or without `--csv`.
+
+For the CSV, what's proved is what goes in the cells. That each row is then printed whole, with the right commas and quotes, is only tested, as are its `order` and `evidence` figures.
 
 ## What's checked as it runs
 
