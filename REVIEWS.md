@@ -1,5 +1,41 @@
 # Reviews
 
+## 2027-01-07, second review, at f5d7384
+
+One bug was found. It needs a terminal whose output is paused, which is rare, but it saves an answer that nobody gave. The code hasn't changed since the first review, below, so that one's two bugs and six questions still stand.
+
+### Bug
+
+**While the terminal's output is paused, a key answers a tray that's never shown.**
+- Input: run `new s.json --trays 2`, and `taste s.json`. With tray 1 up, pause that terminal's output for ten seconds from another one, where TTY is the screen's device:
+
+      python3 -c 'import termios as t, time; t.tcflow(1, t.TCOOFF); time.sleep(10); t.tcflow(1, t.TCOON)' > TTY
+
+  Meanwhile press L, and since nothing seems to happen, press L again. Scroll Lock on a Linux console and flow control on a serial line should pause it in the same way, but neither could be tried here. Ctrl-S doesn't.
+- Right answer: tray 1 has one answer, and tray 2 comes up unanswered once the output resumes. By rule 5 of NOTES.md, an answer "counts once, for the tray that the taster saw", and between trays the keys "answer nothing". Its exception for `kill -STOP` covers only a tray that was already up.
+- What it did: the screen showed tray 1 throughout the pause. It then saved the second L as tray 2's answer, and said "Thank you. This tasting is over." Tray 2's codes were never sent to the terminal. The report weighs both answers, with no warning, and there's no undo.
+- It happened in every try with a pause of 1.6 seconds or more after the first key, and in none with 1.3 or less. The second key can come 0.2 or 2 seconds after the first, or be the first one held down.
+- With a panel, pause on the list, and press Enter and then M. Tray 1 was saved as Asha's, with the middle cup, though it never came up (three tries of three).
+
+### For the owner to decide
+
+1. **With a panel, Enter after a cup's key takes another tray for the same taster.** Someone who's used to confirming with Enter, and then walks away, leaves tray 2 held, and later answers wait for it. If the next taster overlooks "for Asha", their Down and Enter do nothing, and their key is saved as Asha's. That's what happened when it was tried.
+2. **A name with a full-width or a no-break space is refused,** such as `山田　太郎`, or one that's pasted from a web page. The message asks for "1 to 20 printable characters", and doesn't say which name is at fault.
+3. **A faulty link can upset the keys.** If F3's bytes arrive 60 ms or more apart, its last one, `R`, answers the tray. If a paste begins and its end mark is lost, the screen ignores the cup keys, Q and Ctrl-C until one comes, and still did after 90 seconds. Both were made by sending the bytes by hand.
+4. **At 30 columns by 8 rows, a panel's tray can cut its warning short.** For a damaged file, it lost "Fetch the organizer, then key it again". At 47 by 20 and above, it was whole.
+5. **`new` and `release` exit 1 if they can't print, though they've done their work.** With standard output closed, the file was created, and with it on a full disk, the tray was freed.
+
+### What was tried, and held
+
+- The chances from `new` for 150 settings with 62 to 3,000 trays, against a separate model. Over 15,000 drawn runs, all 720 arrangements came up evenly, and the odd cup's code was as often the lowest, middle or highest.
+- 40 screens that chose a name, and then keyed a cup, at the same moment, on files of up to 3,000 trays. Every answer was saved, and none timed out. A stuck save held up neither `report` nor another comparison in its folder.
+- A list of 40 names in tmux, through scrolling, resizing, Esc and its warnings. Names in Devanagari, Tamil, Sinhala, Bengali, Malayalam, Thai and Arabic kept all their letters, though one Sinhala name was drawn with a gap.
+- `bg` and `fg`, a start in the background, Ctrl-Z with no shell, a closed terminal, one that gives no size, `NO_COLOR`, and `taste` in a pipe. Ctrl and Alt keys, and other terminals' function keys, answered nothing.
+- Failed syncs and renames, and a kill, during real runs of `new` and `release`. Each left a whole file or none. A file's mode of 600 outlasts a save.
+- Files that were doubled, had their own CSV appended, or had a repeated or unknown field. All were refused, and no message quoted a tea or a tray's order.
+
+Not tried: a write-protected file, or one that two accounts share, since this review ran as a single user who may write anything.
+
 ## 2027-01-07, at 74cbaae
 
 Two small bugs were found, both on the screen. Neither changes a finding or loses a saved answer.
