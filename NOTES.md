@@ -1,8 +1,7 @@
 # Notes
 
 ## Open questions about the spec
-- **Should the CSV of an open comparison give its score?** The ticket makes no exception for one, but all its cases have ended, and it doesn't lift rule 3. So until the end, each saved answer has its row, with `keyed`, `answer` and `evidence` empty. `keyed` is among them because it gives the score when it's set beside `odd` or the sheet. Filling them in would let someone give up on a comparison for how it's going.
-- **Should a name that looks like a formula be marked as text in the CSV?** The ticket gives each cell exactly, so a tea or a taster whose name begins with `=`, `+`, `-` or `@` is written as it is, and a spreadsheet may run it.
+None.
 
 ## Rules that must always hold
 1. Every tray has two cups of one tea and one of the other, and each complete run of six trays uses all six serving orders once.
@@ -31,6 +30,7 @@
 - `new` refuses two teas of the same name, ignoring case and spaces at the ends. To compare a tea with itself, as a control, give it two names. A file that already has one name for both is still read.
 - Codes have three digits for up to 300 trays, and four above that. So that each cup has its own, a comparison has at most 3,000 trays.
 - Percentages have at most one decimal place. Each risk is above 0 and below 50, and `--noticing` is above 0 and below 100.
+- An open comparison's CSV leaves `keyed` empty too, since it gives the score when it's set beside `odd` or the sheet.
 - The CSV is UTF-8 with no byte-order mark, and its lines end with a line feed. A cell is quoted just when it has a comma or a double quote. With no answers, there's only the header.
 - The exit code is 0 whatever the finding, 1 for trouble with the file or the terminal or for a refused `release`, 2 for a wrong command line, and 130 after Ctrl-C.
 
