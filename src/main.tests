@@ -906,3 +906,24 @@ test "only report takes --csv" with scenarios {
     }
   })
 }
+
+fn type_slowly(app: HostProcess, keys: Str, gap: Duration) {
+  for place, key in keys.char_list() {
+    if place > 0 { wait(gap) }
+    app.type_text("{key}")
+  }
+}
+
+test "typing middle answers one tray, and the next comes up a second after it" with scenarios {
+  gap = each(350ms, 800ms)
+  on_a_machine(() => {
+    expect run_command("new t").exit_code == 0
+    app = open_screen("t", "Tray 1")
+    type_slowly(app, "middle", gap)
+    wait(950ms)
+    expect_answers("t", `["middle"]`)
+    expect not screen_of(app).contains("Tray")
+    wait(200ms)
+    expect screen_of(app).contains("Tray 2")
+  })
+}
