@@ -137,6 +137,45 @@ test "the next tray comes up after a full second, not counting any before a free
   expect screen.press("", after: 100ms).contains("Tray 2")
 }
 
+// Anything that a keyboard can send. Few generated keys would be ones that the screen uses.
+type Stroke = usual(Usual) | key(tui.Key, tui.Mods) | paste(Text) | unknown(List<u8>)
+type ShortPause = Int where 0 <= it <= 9
+
+table Usual | keys: Str {
+  left      | "l"
+  middle    | "M"
+  right     | "r"
+  enter     | "\r"
+  escape    | "\x1b"
+}
+
+// Waits for that many ticks, sends the stroke, and returns the text on the screen.
+fn Rig.strike(edit self, stroke: Stroke, pause: ShortPause) -> Text {
+  _ = @press("", after: tick_period * pause)
+  match stroke {
+    :usual(usual) => @session.send_keys(usual.keys)
+    :key(key, mods) => @session.send_event(:key(key, mods))
+    :paste(text) => @session.send_event(:paste(text))
+    :unknown(bytes) => @session.send_event(:unknown(bytes))
+  }
+
+  @draw().text()
+}
+
+test "no run of keys answers a second tray, which comes up a second after the last" (
+  strokes: List<(Stroke, ShortPause)>,
+) {
+  var screen = rig(:counted(second))
+  _ = screen.press("m")
+  for (stroke, pause) in strokes {
+    expect not screen.strike(stroke, pause).contains("Tray")
+    if screen.session.has_quit() { return }
+  }
+
+  expect not screen.press("", after: 900ms).contains("Tray")
+  expect screen.press("", after: 100ms).contains("Tray 2") and screen.submitted == [(1, :middle)]
+}
+
 test "a key that's down as the screen opens answers nothing, and isn't thanked for" {
   var screen = just_opened(:counted(second))
   for _ in 0..3 {
