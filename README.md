@@ -16,6 +16,8 @@ Runs a blind triangle test of two teas. Each tray has three coded cups, two alik
 3. **taste** fills the terminal with the next tray. The taster presses **L**, **M** or **R** for the left, middle or right cup. **Q** closes the screen, and the same command carries on later.
 4. **report** says that a difference was found, that none was, or that more tasting is needed, and charts the evidence tray by tray. Until the comparison ends, it withholds the score.
 
+An answer is final. So a tray comes up only when all keys have been left alone for a second, and typing "middle" answers just one. But once a tray is up, L, M or R answers it at once, even within a word: "the middle one" answers middle, and "centre" answers right.
+
 | Option of `new` | Default | Meaning |
 |-|-|-|
 | `--trays` | 60 | The most trays to serve |

@@ -4,9 +4,9 @@ import ./panel { Names, TasterName }
 import ./rota { Offer, Refusal }
 import ./trays { Card, Cup }
 
-// The next tray waits until the cup keys have been left alone this long, so that a key that's held
-// or pressed twice can't answer a tray that nobody has tasted. It's longer than a keyboard's usual
-// delay before it repeats.
+// The next tray waits until all keys have been left alone this long, so that a word, or a key
+// that's held or pressed twice, can't answer a tray that nobody has tasted. It's longer than a
+// keyboard's usual delay before it repeats.
 pub const quiet_time = 1s
 
 // How often the screen looks to see whether that time is up.
@@ -22,7 +22,7 @@ pub type Outcome = counted(next: Card?) | not_counted(next: Card?) | save_failed
 // What came of choosing a name.
 pub type Reply = offered(Offer) | save_failed(reason: Text)
 
-// A stretch of time in which the program has been reading keys, and has had none for a cup.
+// A stretch of time in which the program has been reading keys, and has had none.
 pub type Quiet { since: MonotonicTime, last_tick: MonotonicTime }
 
 // Only a panel's screen is ever `choosing`, which is its list of names.
@@ -109,6 +109,16 @@ pub fn Booth.go_back(edit self) {
   (@stage, @warning) = (:choosing, "")
 }
 
+// Call this for every key, before anything else is done with it.
+pub fn Booth.note_key(edit self) {
+  claim match old @stage {
+    :between_trays(next, _) => is_waiting_for(@stage, next)
+    else => @stage == old @stage
+  }
+
+  if @stage is :between_trays(next, _) { @stage = waiting_for(next) }
+}
+
 // Handles a cup's key. `submit` records an answer.
 pub fn Booth.key_cup(edit self, cup: Cup, submit: fn(Card, Cup) -> Outcome) {
   // The card that's being tasted is submitted, once. At any other stage, nothing is.
@@ -131,14 +141,9 @@ pub fn Booth.key_cup(edit self, cup: Cup, submit: fn(Card, Cup) -> Outcome) {
     }
   }
 
-  claim if old @stage is :between_trays(next, _) { is_waiting_for(@stage, next) }
-  claim if old @stage is :choosing | :over { @stage == old @stage }
+  claim if old @stage is not :tasting(_) { @stage == old @stage }
 
-  match @stage {
-    :tasting(card) => @receive(send(card, cup, submit))
-    :between_trays(next, _) => @stage = waiting_for(next)
-    :choosing | :over => {}
-  }
+  if @stage is :tasting(card) { @receive(send(card, cup, submit)) }
 }
 
 // Claims can't name a parameter's calls, so `submit` is called through this.

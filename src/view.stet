@@ -1,6 +1,6 @@
 // The tasting screen and its keys.
 import extra/term_ui as ui
-import extra/tui { Style }
+import extra/tui { Event, Style }
 import ./booth { Booth, Outcome, Reply, tick_period }
 import ./panel { TasterName }
 import ./trays { Card, Code, Cup }
@@ -52,8 +52,11 @@ pub fn show(edit booth: Booth, request: fn(TasterName) -> Reply, submit: fn(Card
   })
 
   booth.select(selected)
-  is_suspending = sees_ctrl_z()
-  if is_suspending or not has_room {
+  pressed = any_key()
+  if pressed is not none { booth.note_key() }
+
+  // After Ctrl-Z, the library hands the terminal back to the shell.
+  if pressed is some(:key(:char('z'), :ctrl)) or not has_room {
     booth.hide_tray()
   } else if keyed_cup() is some(cup) {
     booth.key_cup(cup, submit)
@@ -67,15 +70,21 @@ pub fn show(edit booth: Booth, request: fn(TasterName) -> Reply, submit: fn(Card
   if ui.is_pressed(:char('q')) or ui.is_pressed(:char('Q')) { ui.quit() }
 }
 
-// This leaves the key to the library, which then hands the terminal back to the shell.
-fn sees_ctrl_z() -> Bool {
-  var is_seen = false
+// Returns each key or paste, and leaves it to be handled in a later pass.
+fn any_key() -> Event? {
+  var seen: Event? = none
   ui.intercept_keys(event => {
-    if event is :key(:char('z'), :ctrl) { is_seen = true }
+    seen = event
     false
   })
 
-  is_seen
+  // A key that the library has no name for, such as the keypad's 5, is only offered here.
+  ui.on_event(event => {
+    if event is :unknown(_) { seen = event }
+    false
+  })
+
+  seen
 }
 
 fn keyed_cup() -> Cup? {
