@@ -927,3 +927,42 @@ test "typing middle answers one tray, and the next comes up a second after it" w
     expect screen_of(app).contains("Tray 2")
   })
 }
+
+test "Enter after a cup's key takes no tray, until Up or Down or a second's break" with scenarios {
+  with_a_panel(() => {
+    app = screen_with("Asha", 1)
+    type_slowly(app, "l\r", 300ms)
+    wait(100ms)
+    expect screen_of(app).contains("Who is tasting?")
+    expect_report(["Asha has answered 1 tray.\n"])
+
+    press(app, "\x1b[B\r", "for Ben")
+    expect screen_of(app).contains("Tray 2")
+    app.type_text("m")
+    wait(2s)
+    press(app, "\r", "for Ben")
+    expect screen_of(app).contains("Tray 3")
+  })
+}
+
+test "Enter that's typed before the list opens, or held from then, takes no tray" with scenarios {
+  presses = each(1, 100)
+  with_a_panel(() => {
+    fresh = read_file("t")
+    app = start_command("taste t", has_terminal: true)
+    type_slowly(app, "\r".repeat(presses), 30ms)
+    wait(2s)
+    expect screen_of(app).contains("Who is tasting?") and read_file("t") == fresh
+    press(app, "\r", "for Asha")
+    expect screen_of(app).contains("Tray 1")
+  })
+}
+
+test "with a panel, typing middle and Enter saves one answer, and holds no tray" with scenarios {
+  gap = each(350ms, 800ms)
+  with_a_panel("--trays 2", () => {
+    type_slowly(screen_with("Asha", 1), "middle\r", gap)
+    wait(3s)
+    expect read_file("t")?.contains(`[{"answered":["Asha","middle"]},"free"]`) == true
+  })
+}
