@@ -371,6 +371,31 @@ test "after an answer, a panel's screen thanks the taster and returns to the lis
   expect not screen.press("\r").contains("Thank you") and screen.chosen == ["Asha", "Asha"]
 }
 
+test "no run of keys takes a tray as the list opens or after a cup, without Up or Down" (
+  strokes: List<(Stroke, ShortPause)>,
+) {
+  outcome: Outcome? =
+    each(none, :counted(second), :not_counted(second), :save_failed("the disk is full"))
+  var screen = listing(:offered(:tray(held)))
+  if outcome is some(result) {
+    screen = serving(result)
+    screen.chosen = []
+    _ = screen.press("m")
+  }
+
+  for (stroke, pause) in strokes {
+    if stroke is :key(:up | :down, :plain) { return }
+    _ = screen.strike(stroke, pause)
+    expect screen.chosen.is_empty()
+    if screen.session.has_quit() { return }
+  }
+
+  // After a second's break, Enter works again.
+  _ = screen.press("\x1b", after: 1s)
+  _ = screen.press("\r")
+  expect screen.chosen.size == 1
+}
+
 test "a key that wasn't counted gets no thanks on the list" {
   var screen = serving(:not_counted(second), each((80, 24), (30, 8)))
   shown = screen.press("m")
