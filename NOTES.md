@@ -43,6 +43,7 @@ With a panel:
 - A tray stays its holder's until it's answered or released, whatever becomes of the screen. A released tray keeps its codes and order, and uses none of their share.
 - A key from someone who no longer holds the tray isn't counted, and their screen says so and returns to the list. If they've taken that same tray again, a key on either screen counts.
 - A name of wide characters that doesn't fit across the window is cut short there.
+- The list's wait for a quiet second, once it's over, doesn't begin again until the next answer. Home, End and the page keys don't cut it short. There's none after Esc, unless that follows a cup's key without a second's break.
 - The list stays on the name that was last chosen. Its thanks or warning stays until the next name is picked out or chosen.
 - After the end, no tray is handed out or released. A cup that's keyed then brings the closing screen, which adds that the key wasn't counted.
 - Answers that were saved for trays after the one where it ended are kept, and never weighed. The final report lists them apart, and they're in nobody's score.

@@ -37,6 +37,8 @@ The test is Wald's sequential probability ratio test. With `--noticing` as a fra
 
 With a panel, **taste** opens on "Who is tasting?". A taster chooses their name with **Up**, **Down** and **Enter**, and gets the tray that they hold, or else the lowest that's free. It stays theirs until it's answered or released, even if the screen is closed. **Esc** or an answer returns to the list. **release** frees a taster's tray, which you then pour afresh.
 
+When the list comes up as the screen opens or after a cup's key, Enter does nothing until all keys have been left alone for a second, or Up or Down has been pressed. That stops only a prompt Enter. **One that's pressed after a second's break chooses the name,** and takes a tray, even if it was meant to confirm an answer.
+
 Answers are saved as they come, but weighed in tray order, so one unanswered tray keeps all the later ones waiting. While the comparison is open, **report** says who holds that tray, and how many each taster has answered. The final report gives each taster's score, and lists apart any answers for trays after the one where it ended.
 
 Leave some slack in `--each`. If a taster goes home and the others have had their share, nobody can answer the trays that are left.

@@ -5,8 +5,8 @@ import ./rota { Offer, Refusal }
 import ./trays { Card, Cup }
 
 // The next tray waits until all keys have been left alone this long, so that a word, or a key
-// that's held or pressed twice, can't answer a tray that nobody has tasted. It's longer than a
-// keyboard's usual delay before it repeats.
+// that's held or pressed twice, can't answer or take a tray that nobody meant to. It's longer than
+// a keyboard's usual delay before it repeats.
 pub const quiet_time = 1s
 
 // How often the screen looks to see whether that time is up.
@@ -25,6 +25,18 @@ pub type Reply = offered(Offer) | save_failed(reason: Text)
 // A stretch of time in which the program has been reading keys, and has had none.
 pub type Quiet { since: MonotonicTime, last_tick: MonotonicTime }
 
+fn Quiet.begin() -> Quiet {
+  now = Clock.monotonic()
+  Quiet { since: now, last_tick: now }
+}
+
+// Returns none once the quiet time is up.
+fn Quiet.after_tick(self) -> Quiet? {
+  now = Clock.monotonic()
+  since = if now - @last_tick > max_tick_gap { now } else { @since }
+  if now - since >= quiet_time { none } else { Quiet { since, last_tick: now } }
+}
+
 // Only a panel's screen is ever `choosing`, which is its list of names.
 pub type Stage = choosing | tasting(Card) | between_trays(next: Card, Quiet) | over
 
@@ -36,6 +48,9 @@ pub type Booth {
   // The panel, if there is one, and the place in it of the name that's picked out.
   pub readonly names: Names? = none,
   pub readonly selected: Size = 0,
+  // While there's one of these, Enter chooses no name. It begins as a panel's screen opens and at
+  // each answer, even one whose save fails, since that may be in the file and Esc may follow it.
+  pub readonly list_wait: Quiet? = none,
 }
 
 // The first tray waits like any other, since what was typed before the screen opened is still to be
@@ -47,9 +62,9 @@ pub fn Booth.new(waiting: Card?) -> Booth {
 }
 
 pub fn Booth.for_panel(names: Names) -> Booth {
-  claim result.stage is :choosing and result.names == names
+  claim result.stage is :choosing and result.names == names and result.list_wait is not none
 
-  Booth { stage: :choosing, names }
+  Booth { stage: :choosing, names, list_wait: Quiet.begin() }
 }
 
 // Picks out a name on the list. What was said to the last taster isn't meant for this one.
@@ -62,7 +77,9 @@ pub fn Booth.select(edit self, place: Size) {
 // Asks for a tray for the name that's picked out. `request` hands one out.
 pub fn Booth.choose(edit self, request: fn(TasterName) -> Reply) {
   claim before ask(taster, _) {
-    old @stage is :choosing and (old @names)?.get(old @selected) == taster
+    old @stage is :choosing
+      and old @list_wait is none
+      and (old @names)?.get(old @selected) == taster
   }
 
   claim ask.calls.size <= 1
@@ -77,7 +94,7 @@ pub fn Booth.choose(edit self, request: fn(TasterName) -> Reply) {
     }
   }
 
-  if @stage is not :choosing { return }
+  if @stage is not :choosing or @list_wait is not none { return }
   taster = @names?.get(@selected) else panic("the list picks out one of its names")
   (@warning, @has_served) = ("", false)
   match ask(taster, request) {
@@ -110,13 +127,17 @@ pub fn Booth.go_back(edit self) {
 }
 
 // Call this for every key, before anything else is done with it.
-pub fn Booth.note_key(edit self) {
+pub fn Booth.note_key(edit self, is_up_or_down: Bool) {
   claim match old @stage {
     :between_trays(next, _) => is_waiting_for(@stage, next)
     else => @stage == old @stage
   }
 
   if @stage is :between_trays(next, _) { @stage = waiting_for(next) }
+
+  // The list's second may have run out since the last tick.
+  is_list_waiting = @list_wait?.after_tick() is not none
+  @list_wait = if is_list_waiting and not is_up_or_down { Quiet.begin() } else { none }
 }
 
 // Handles a cup's key. `submit` records an answer.
@@ -142,8 +163,11 @@ pub fn Booth.key_cup(edit self, cup: Cup, submit: fn(Card, Cup) -> Outcome) {
   }
 
   claim if old @stage is not :tasting(_) { @stage == old @stage }
+  claim if send called and @names is not none { @list_wait is not none }
 
-  if @stage is :tasting(card) { @receive(send(card, cup, submit)) }
+  :tasting(card) = @stage else return
+  @receive(send(card, cup, submit))
+  if @names is not none { @list_wait = Quiet.begin() }
 }
 
 // Claims can't name a parameter's calls, so `submit` is called through this.
@@ -189,8 +213,7 @@ fn Booth.move_on(edit self, next: Card?) {
 // The time is read here, after any save, so that a slow disk can't use up the quiet time.
 fn waiting_for(next: Card?) -> Stage {
   card = next else return :over
-  now = Clock.monotonic()
-  :between_trays(card, Quiet { since: now, last_tick: now })
+  :between_trays(card, Quiet.begin())
 }
 
 // Call this when a tray couldn't be seen. It has to come up again before a key can answer it.
@@ -211,19 +234,21 @@ pub fn Booth.hide_tray(edit self) {
   }
 }
 
-// Brings up the next tray, if the keys have been quiet for long enough.
+pub fn Booth.needs_ticks(self) -> Bool { @stage is :between_trays(_, _) or @list_wait is not none }
+
+// Brings up the next tray, or lets Enter choose a name, if the keys have been quiet for long
+// enough.
 pub fn Booth.tick(edit self) {
   claim match old @stage {
     :between_trays(next, _) => @stage == :tasting(next) or is_waiting_for(@stage, next)
     else => @stage == old @stage
   }
 
+  @list_wait = @list_wait?.after_tick()
   :between_trays(next, quiet) = @stage else return
-  now = Clock.monotonic()
-  since = if now - quiet.last_tick > max_tick_gap { now } else { quiet.since }
-  @stage = if now - since >= quiet_time {
-    :tasting(next)
+  @stage = if quiet.after_tick() is some(longer) {
+    :between_trays(next, longer)
   } else {
-    :between_trays(next, Quiet { since, last_tick: now })
+    :tasting(next)
   }
 }

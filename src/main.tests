@@ -532,7 +532,12 @@ fn with_a_panel(settings: Str = "--trays 12", scene: fn()) {
   })
 }
 
-fn open_list() -> HostProcess { open_screen("t", "Who is tasting?") }
+// Returns a screen whose list has been up long enough for Enter to choose a name.
+fn open_list() -> HostProcess {
+  app = open_screen("t", "Who is tasting?")
+  wait(1s)
+  app
+}
 
 fn keys_for(name: Str) -> Text {
   place = ["Asha", "Ben", "Chen"].find(name) else panic("that name isn't on the panel")
@@ -618,7 +623,7 @@ test "a slow answer can end the comparison before trays that are answered or hel
 
     saved = read_file("t")
     press(chen, "l", "This tasting is over")
-    press(asha, "\r", "This tasting is over")
+    press(asha, keys_for("Asha"), "This tasting is over")
     press(open_list(), keys_for("Chen"), "This tasting is over")
     expect run_command("release t Chen").exit_code == 1 and read_file("t") == saved
   })
@@ -742,7 +747,7 @@ test "whatever fails, a tray that came up stays held, and a thanked answer is ke
           served = true
           app.type_text("m")
         } else if screen.contains("Who is tasting?") and not served {
-          app.type_text("\r")
+          app.type_text(keys_for("Asha"))
         }
       }
 

@@ -53,7 +53,7 @@ pub fn show(edit booth: Booth, request: fn(TasterName) -> Reply, submit: fn(Card
 
   booth.select(selected)
   pressed = any_key()
-  if pressed is not none { booth.note_key() }
+  if pressed is some(event) { booth.note_key(event is :key(:up | :down, :plain)) }
 
   // After Ctrl-Z, the library hands the terminal back to the shell.
   if pressed is some(:key(:char('z'), :ctrl)) or not has_room {
@@ -66,7 +66,7 @@ pub fn show(edit booth: Booth, request: fn(TasterName) -> Reply, submit: fn(Card
     booth.go_back()
   }
 
-  if booth.stage is :between_trays(_, _) and ui.every("quiet", tick_period) { booth.tick() }
+  if booth.needs_ticks() and ui.every("quiet", tick_period) { booth.tick() }
   if ui.is_pressed(:char('q')) or ui.is_pressed(:char('Q')) { ui.quit() }
 }
 

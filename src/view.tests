@@ -290,11 +290,17 @@ const held = Card { ..first, holder: "Asha" }
 const up = "\x1b[A"
 const down = "\x1b[B"
 
-// Returns a panel's screen, at its list.
-fn listing(reply: Reply, size: (Int, Int) = (80, 24), names: Names = trio) -> Rig {
+fn just_listed(reply: Reply, size: (Int, Int) = (80, 24), names: Names = trio) -> Rig {
   session = ui.Session.new(size)
   var screen = Rig { booth: Booth.for_panel(names), session, outcome: :counted(second), reply }
   _ = screen.press("")
+  screen
+}
+
+// Returns a panel's screen, whose list has been up for a second.
+fn listing(reply: Reply, size: (Int, Int) = (80, 24), names: Names = trio) -> Rig {
+  var screen = just_listed(reply, size, names)
+  _ = screen.press("", after: 1s)
   screen
 }
 
@@ -376,7 +382,7 @@ test "no run of keys takes a tray as the list opens or after a cup, without Up o
 ) {
   outcome: Outcome? =
     each(none, :counted(second), :not_counted(second), :save_failed("the disk is full"))
-  var screen = listing(:offered(:tray(held)))
+  var screen = just_listed(:offered(:tray(held)))
   if outcome is some(result) {
     screen = serving(result)
     screen.chosen = []
@@ -394,6 +400,23 @@ test "no run of keys takes a tray as the list opens or after a cup, without Up o
   _ = screen.press("\x1b", after: 1s)
   _ = screen.press("\r")
   expect screen.chosen.size == 1
+}
+
+test "Enter works at once after Up or Down, even at the end of the list, or after Esc" {
+  var screen = just_listed(:offered(:tray(held)))
+  _ = screen.press(each("{up}\r", "{down}\r", "{up}lmr\r"))
+  _ = screen.press("\x1b", after: each(0s, 2s))
+  _ = screen.press("\r")
+  expect screen.chosen.size == 2
+}
+
+test "the list's second is a full one, not counting any before a freeze" {
+  (freeze, after, does_choose) = each((0s, 0s, false), (100ms, 0s, true), (1h, 900ms, false))
+  var screen = just_listed(:offered(:tray(held)))
+  _ = screen.press("", after: 900ms)
+  screen.freeze(freeze)
+  _ = screen.press("\r", after)
+  expect screen.chosen.size == Int(does_choose)
 }
 
 test "a key that wasn't counted gets no thanks on the list" {

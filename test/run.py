@@ -124,7 +124,7 @@ screens = [Screen("panel.json") for _ in names]
 for screen in screens:
     screen.wait_for("tasting")
 for place, screen in enumerate(screens):
-    screen.press("\x1b[B" * place + "\r")
+    screen.press("\x1b[A" + "\x1b[B" * place + "\r")
     screen.wait_for("coming")
 assert f"{names[39]} has answered 74 trays, and holds tray 3000." in run("report", "panel.json")
 assert run("report", "panel.json", "--csv").count(",,,\n") == 2960
@@ -134,7 +134,7 @@ for screen, (codes, _) in zip(screens, trays[2960:]):
     screen.wait_for(codes[2])
 screens[39].press("l")
 screens[39].wait_for("counted")
-screens[39].press("\r")
+screens[39].press("\x1b[B\r")
 screens[39].wait_for(trays[2999][0][2])
 
 # The answers come in backward, so all 40 are weighed at the last key.
