@@ -2,7 +2,7 @@
 import extra/tui
 import server/scenarios {
   CommandResult, HostProcess, becomes_true, check_all_or_nothing, check_concurrent, main_host,
-  power_loss, read_file, run_command, set_disk_fault, start_command, wait, write_file,
+  power_loss, read_file, remove_file, run_command, set_disk_fault, start_command, wait, write_file,
 }
 
 fn on_a_machine(scene: fn()) { scenarios.run(main, autostart: false, scene) }
@@ -20,6 +20,11 @@ fn screen_of(app: HostProcess) -> Text {
   var pane = tui.Pane.new(80, 24, 0)
   _ = pane.push(app.terminal_output().bytes)
   pane.frame(0).text()
+}
+
+// Returns the tray's number and its codes, such as 1 472 815 203.
+fn numbers_on(app: HostProcess) -> Text {
+  screen_of(app).words().filter(word => word.to_int() is not none).join(" ")
 }
 
 // Types the keys, and waits for the screen to show the text.
@@ -44,8 +49,7 @@ fn taste_from_sheet(file: Str, marks: Str) -> List<Text> {
     row = rows[tray]
     press(app, "", "Tray {row[0]}")
     screens.push(screen_of(app))
-    numbers = screen_of(app).words().filter(word => word.to_int() is not none).join(" ")
-    expect numbers == "{row[0]} {row[1]} {row[3]} {row[5]}"
+    expect numbers_on(app) == "{row[0]} {row[1]} {row[3]} {row[5]}"
 
     odd = if row[2] == row[4] { 2 } else if row[2] == row[6] { 1 } else { 0 }
     press(app, ["l", "m", "r"][if mark == '+' { odd } else { (odd + 1) % 3 }], "Thank you")
@@ -548,8 +552,7 @@ fn keys_for(name: Str) -> Text {
 fn take_tray(app: HostProcess, name: Str, number: Int) {
   press(app, keys_for(name), "for {name}")
   row = sheet_rows("t")[number - 1]
-  numbers = screen_of(app).words().filter(word => word.to_int() is not none).join(" ")
-  expect numbers == "{number} {row[1]} {row[3]} {row[5]}"
+  expect numbers_on(app) == "{number} {row[1]} {row[3]} {row[5]}"
 }
 
 fn screen_with(name: Str, number: Int) -> HostProcess {
@@ -969,5 +972,45 @@ test "with a panel, typing middle and Enter saves one answer, and holds no tray"
     type_slowly(screen_with("Asha", 1), "middle\r", gap)
     wait(3s)
     expect read_file("t")?.contains(`[{"answered":["Asha","middle"]},"free"]`) == true
+  })
+}
+
+const file_has_changed = "Not counted: the file has changed. Fetch the organizer."
+
+// Keys M, and expects it to be refused, with the tray and the file left as they were.
+fn expect_changed_file(app: HostProcess) {
+  (saved, tray) = (read_file("t"), numbers_on(app))
+  app.type_text("m")
+  wait(2s)
+  expect screen_of(app).contains(file_has_changed)
+  expect numbers_on(app) == tray and read_file("t") == saved
+}
+
+test "a key isn't counted if the file has been prepared again" with scenarios {
+  (had_panel, has_panel) = (each(false, true), each(false, true))
+  on_a_machine(() => {
+    panel = "--panel Asha,Ben"
+    expect run_command("new t {if had_panel { panel } else { "" }}").exit_code == 0
+    app = if had_panel { screen_with("Asha", 1) } else { open_screen("t", "Tray 1") }
+    remove_file("t")
+    expect run_command("new t {if has_panel { panel } else { "" }}").exit_code == 0
+    for _ in 0..2 { expect_changed_file(app) }
+  })
+}
+
+test "a key isn't counted in an older backup, but is once the true file is back" with scenarios {
+  on_a_machine(() => {
+    expect run_command("new t").exit_code == 0
+    backup = read_file("t") else panic("it was just made")
+    app = open_screen("t", "Tray 1")
+    press(app, "l", "Tray 2")
+    true_file = read_file("t") else panic("it was just saved")
+    write_file("t", backup)
+    expect_changed_file(app)
+
+    write_file("t", true_file)
+    press(app, "m", "Tray 3")
+    expect_answers("t", `["left","middle"]`)
+    expect not screen_of(app).contains("counted")
   })
 }
