@@ -1014,3 +1014,61 @@ test "a key isn't counted in an older backup, but is once the true file is back"
     expect not screen_of(app).contains("counted")
   })
 }
+
+// How the file that's found at a cup's key differs from the one that the tray came from.
+table Swap   | from: Str     | to: Str {
+  nothing    | `"plan"`      | `"plan"`
+  tea        | "Rack"        | "Oven"
+  limits     | `"alpha":5.0` | `"alpha":4.0`
+  orders     | `"aab","bab"` | `"bab","aab"`
+  first_code | "101"         | "201"
+  last_code  | "112"         | "212"
+}
+
+// Returns a file of four trays, the first of which are answered. With a panel, Asha holds the next.
+fn four_trays(answered: Int, has_panel: Bool) -> Text {
+  turns = List.filled_by(4, tray => {
+    if tray < answered { return Text(`{"answered":["Ben","left"]}`) }
+    Text(if tray == answered { `{"held":"Asha"}` } else { `"free"` })
+  })
+
+  `{"plan":{"tea_a":"Rack","tea_b":"Solar","limits":{"alpha":5.0,"beta":10.0,"noticing":30.0},`
+    + `"lineup":{"orders":["aab","bab","abb","baa"],`
+    + `"codes":[101,102,103,104,105,106,107,108,109,110,111,112]}`
+    + (if has_panel { `,"panel":{"names":["Asha","Ben"]}` } else { "" })
+    + `},"answers":[`
+    + List.filled(answered, `"left"`).join(",")
+    + (if has_panel { `],"turns":[` + turns.join(",") } else { Text() })
+    + "]}"
+}
+
+test "whatever the file has become, what the screen says of a key is true" with scenarios {
+  (had_panel, has_panel) = (each(false, true), each(false, true))
+  (swap, answered) = (each(Swap.all), each(0..=4))
+  on_a_machine(() => {
+    write_file("t", four_trays(2, had_panel))
+    app = if had_panel { screen_with("Asha", 3) } else { open_screen("t", "Tray 3") }
+    write_file("t", four_trays(answered, has_panel).replace(swap.from, swap.to))
+    if swap is not :nothing or has_panel != had_panel or (answered < 2 and not has_panel) {
+      expect_changed_file(app)
+      return
+    }
+
+    press(
+      app,
+      "m",
+      if answered == 2 {
+        "Thank you"
+      } else if not has_panel {
+        "The last tray had been answered already"
+      } else if answered == 4 {
+        "The tasting had ended"
+      } else {
+        "the tray had been answered or released"
+      },
+    )
+
+    expect read_file("t")?.contains("middle") == (answered == 2)
+    expect screen_of(app).contains("counted") == (answered != 2)
+  })
+}
