@@ -15,6 +15,7 @@ None.
 9. Each saved answer has exactly one row in the CSV, which never disagrees with the pouring sheet or the final report.
 10. Printing the CSV changes nothing in the comparison's file.
 11. Keys that follow an answer without a second's break neither answer nor take another tray, unless Up or Down is among them.
+12. The reason that the screen gives for not counting a key is true.
 
 ## Other rules
 - An answer is final. There's no undo, and no way to skip a tray, so a taster who can't tell has to guess.
@@ -23,6 +24,8 @@ None.
 - A window of under 30 columns or 8 rows only asks to be made larger, and takes no answer or name. The same tray then comes up again, after the quiet second.
 - If saving fails, the screen says that the answer may not be saved, and keeps the tray. If that answer did reach the file, it's the one that counts. A screen waits at most 3 seconds for another screen to finish saving.
 - If two screens show the same tray, the first answer counts, and the other taster is told that theirs didn't.
+- If the file holds another comparison than the one that served the tray, a cup's key saves nothing, and the screen keeps the tray and says that the file has changed. Any difference in the teas, limits, orders, codes or panel makes it another. With no panel, the same goes for a copy that lacks an earlier tray's answer, or that ended before this tray.
+- In a window of under 10 rows, a tray's question gives way to a warning.
 - The closing screen is the same for every finding.
 - A comparison may stop partway through a run of six.
 - Tasters aren't left alone with the computer, so there's no passphrase, and anyone can choose any name.
@@ -41,7 +44,8 @@ With a panel:
 - The screen opens on the list even after the end, and returns there from the deciding answer. The closing screen comes up at the next name that's chosen, or cup that's keyed.
 - A taster who holds a tray gets it again, and anyone else gets the lowest one that's neither answered nor held. Someone who has had their share is told that, even if no tray is free either.
 - A tray stays its holder's until it's answered or released, whatever becomes of the screen. A released tray keeps its codes and order, and uses none of their share.
-- A key from someone who no longer holds the tray isn't counted, and their screen says so and returns to the list. If they've taken that same tray again, a key on either screen counts.
+- A key from someone who no longer holds the tray isn't counted, and their screen says so and returns to the list. If they've taken that same tray again, a key on either screen counts. An older copy of the file, in which they don't hold the tray, looks like a release.
+- Choosing a name takes a tray from whichever comparison the file holds then, and the answer has to go to that one.
 - A name of wide characters that doesn't fit across the window is cut short there.
 - The list's wait for a quiet second, once it's over, doesn't begin again until the next answer. Home, End and the page keys don't cut it short. There's none after Esc, unless that follows a cup's key without a second's break.
 - The list stays on the name that was last chosen. Its thanks or warning stays until the next name is picked out or chosen.

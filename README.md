@@ -18,6 +18,8 @@ Runs a blind triangle test of two teas. Each tray has three coded cups, two alik
 
 An answer is final. So a tray comes up only when all keys have been left alone for a second, and typing "middle" answers just one. But once a tray is up, L, M or R answers it at once, even within a word: "the middle one" answers middle, and "centre" answers right.
 
+If the screen says that the file has changed, it has been prepared again or replaced by an older copy, and nothing was saved. Put the right file back and have the cup keyed again, or close the screen and open it on the new one.
+
 | Option of `new` | Default | Meaning |
 |-|-|-|
 | `--trays` | 60 | The most trays to serve |

@@ -17,7 +17,11 @@ const max_tick_gap = 300ms
 
 // What became of an answer. `next` is the first tray that's waiting, or none if the tasting is
 // over. A save that fails at its last step leaves the answer in the file, where it counts.
-pub type Outcome = counted(next: Card?) | not_counted(next: Card?) | save_failed(reason: Text)
+pub type Outcome =
+  | counted(next: Card?)
+  | not_counted(next: Card?)
+  | file_changed
+  | save_failed(reason: Text)
 
 // What came of choosing a name.
 pub type Reply = offered(Offer) | save_failed(reason: Text)
@@ -146,8 +150,9 @@ pub fn Booth.key_cup(edit self, cup: Cup, submit: fn(Card, Cup) -> Outcome) {
   claim before send(card, keyed, _) { old @stage == :tasting(card) and keyed == cup }
   claim send.calls.size == Int(old @stage is :tasting(_))
 
-  // A save that fails keeps its tray. Any other outcome leaves it for the one that's waiting now,
-  // or with a panel, for the list. A key that comes after the end brings the closing screen.
+  // A save that fails, or finds that the file has changed, keeps its tray. Any other outcome leaves
+  // it for the one that's waiting now, or with a panel, for the list. A key that comes after the
+  // end brings the closing screen.
   claim every send returned outcome {
     match outcome {
       :counted(next) => @warning.is_empty()
@@ -158,7 +163,7 @@ pub fn Booth.key_cup(edit self, cup: Cup, submit: fn(Card, Cup) -> Outcome) {
         } else {
           @stage is :choosing and not @has_served
         }
-      :save_failed(_) => @stage == old @stage and not @warning.is_empty()
+      :file_changed | :save_failed(_) => @stage == old @stage and not @warning.is_empty()
     }
   }
 
@@ -200,6 +205,7 @@ fn Booth.receive(edit self, outcome: Outcome) {
       @warning = "The last tray had been answered already, so that key wasn't counted."
       @move_on(next)
     }
+    :file_changed => @warning = "Not counted: the file has changed. Fetch the organizer."
     :save_failed(reason) =>
       @warning = "May not be saved: {reason}. Fetch the organizer, then key it again."
   }

@@ -159,6 +159,12 @@ spec fn is_card_of(card: Card, lineup: Lineup, holder: TasterName) -> Bool {
     and card.holder == holder
 }
 
+// Whether this could be what has become of the comparison on `plan` that served the tray `tasted`.
+// A panel's trays are answered in any order, so only its plan can tell.
+pub fn Comparison.could_have_served(self, plan: Plan, tasted: Card) -> Bool {
+  @plan == plan and (@rota is not none or @next_card() == tasted or tasted.number <= @answers.size)
+}
+
 // Records the cup that a taster chose from the tray `tasted`. Returns false if they may not answer
 // that tray now, as when another screen has answered it, or it has been released.
 pub fn Comparison.answer(edit self, tasted: Card, cup: Cup) -> Bool {

@@ -78,7 +78,7 @@ claim never uses files except [
 ]
 
 // An answer can only come from a key that's pressed at the screen.
-claim before store.record(_, _, _) inside booth.send { not store.record called }
+claim before store.record(_, _, _, _) inside booth.send { not store.record called }
 
 // And a tray is only handed out to a name that's chosen there.
 claim before store.hand_out(_, _) inside booth.ask { not store.hand_out called }
@@ -145,28 +145,34 @@ fn prepare(path: Path, setup: Setup) {
 // The details could quote a tea or a serving order.
 const damage_warning = "the comparison's file is damaged"
 
-fn request(path: Path, taster: TasterName) -> Reply {
+// `plan` becomes that of the comparison that answers, in case the file has been prepared again.
+fn request(path: Path, taster: TasterName, edit plan: Frozen<Plan>) -> Reply {
   claim before store.hand_out(file, name) { file == path and name == taster }
   claim store.hand_out.calls.size == 1
 
   // The screen is given a tray only once its holder has been saved.
   claim match result {
-    :offered(offer) => last store.hand_out returned saved and saved == offer
+    :offered(offer) =>
+      last store.hand_out returned saved and saved.offer == offer and saved.plan == plan
     :save_failed(_) => store.hand_out failed _
   }
 
-  offer = store.hand_out(path, taster) catch e {
+  handout = store.hand_out(path, taster) catch e {
     return :save_failed(match e {
       io.Error(problem) => "{problem.reason}"
       store.Damage(_) => damage_warning
     })
   }
 
-  :offered(offer)
+  plan = Frozen.of(handout.plan)
+  :offered(handout.offer)
 }
 
-fn submit(path: Path, tasted: Card, cup: Cup) -> Outcome {
-  claim before store.record(file, card, keyed) { file == path and card == tasted and keyed == cup }
+fn submit(path: Path, plan: Plan, tasted: Card, cup: Cup) -> Outcome {
+  claim before store.record(file, from, card, keyed) {
+    file == path and from == plan and card == tasted and keyed == cup
+  }
+
   claim store.record.calls.size == 1
 
   // The screen hears that an answer counted only once it's saved, and nothing of how it scored.
@@ -174,18 +180,23 @@ fn submit(path: Path, tasted: Card, cup: Cup) -> Outcome {
     :counted(next) => last store.record returned saved and saved.was_counted and saved.next == next
     :not_counted(next) =>
       last store.record returned saved and not saved.was_counted and saved.next == next
+    :file_changed => store.record failed store.FileChanged {}
     :save_failed(_) => store.record failed _
   }
 
-  receipt = store.record(path, tasted, cup) catch e {
-    return :save_failed(match e {
-      io.Error(problem) => "{problem.reason}"
-      store.Damage(_) => damage_warning
-    })
+  receipt = store.record(path, plan, tasted, cup) catch e {
+    return match e {
+      io.Error(problem) => :save_failed("{problem.reason}")
+      store.Damage(_) => :save_failed(damage_warning)
+      store.FileChanged(_) => :file_changed
+    }
   }
 
   if receipt.was_counted { :counted(receipt.next) } else { :not_counted(receipt.next) }
 }
+
+// The screen, and the plan that its tray was served from, which the screen is never given.
+type Sitting { booth: Booth, plan: Frozen<Plan> }
 
 // Each answer is saved as it's keyed, so there's nothing to save when the screen closes.
 fn taste(path: Path) -> u8 {
@@ -201,25 +212,27 @@ fn taste(path: Path) -> u8 {
   }
 
   comparison = store.load(path)
-  var state = match comparison.plan.panel {
+  opening = match comparison.plan.panel {
     some(panel) => Booth.for_panel(panel.names)
     none => Booth.new(comparison.next_card())
   }
 
+  var state = Sitting { booth: opening, plan: Frozen.of(comparison.plan) }
   options = ui.Options { uses_mouse: false }
   (ending, received) = terminal.full_screen(time_to_stop, screen => with ScreenIo = screen.io() {
     ui.run(edit state, options, (edit draft, edit provider) => with ui.View = edit provider {
+      served_from = copy draft.plan
       view.show(
-        edit draft,
+        edit draft.booth,
         taster => {
-          claim request.calls.size == 1 and request(path, taster) returned result
+          claim request.calls.size == 1 and request(path, taster, _) returned result
 
-          request(path, taster)
+          request(path, taster, edit draft.plan)
         },
         (card, cup) => {
-          claim submit.calls.size == 1 and submit(path, card, cup) returned result
+          claim submit.calls.size == 1 and submit(path, served_from, card, cup) returned result
 
-          submit(path, card, cup)
+          submit(path, served_from, card, cup)
         },
       )
     })

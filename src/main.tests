@@ -1015,6 +1015,18 @@ test "a key isn't counted in an older backup, but is once the true file is back"
   })
 }
 
+test "from the list, a panel's screen goes on with a file that was prepared again" with scenarios {
+  with_a_panel(() => {
+    app = screen_with("Asha", 1)
+    remove_file("t")
+    expect run_command("new t --panel Asha,Ben,Chen").exit_code == 0
+    expect_changed_file(app)
+    press(app, "\x1b", "Who is tasting?")
+    taste_trays(app, "Asha", 1, "+")
+    expect_report(["Asha has answered 1 tray."])
+  })
+}
+
 // How the file that's found at a cup's key differs from the one that the tray came from.
 table Swap   | from: Str     | to: Str {
   nothing    | `"plan"`      | `"plan"`

@@ -139,29 +139,50 @@ fn ask<R: Copy + Owned, E>(
 // What became of an answer, and the first tray that's waiting now, if any.
 pub data Receipt { was_counted: Bool, next: Card? }
 
-pub fn record(path: Path, tasted: Card, cup: Cup) -> Receipt {
+// The file holds another comparison than the one that served a tray, or an older copy of it.
+pub data FileChanged {}
+
+// `plan` is that of the comparison that served the tray.
+pub fn record(path: Path, plan: Plan, tasted: Card, cup: Cup) -> Receipt {
   claim never uses files except [io.update]
   claim before io.update(to, _, _, _) { to == path }
   claim if succeeds { io.update returned _ }
-  claim before with_answer(_, card, keyed) { card == tasted and keyed == cup }
+  claim before with_answer(_, from, card, keyed) {
+    from == plan and card == tasted and keyed == cup
+  }
+
   claim if succeeds { last with_answer returned change and change.reply == result }
 
   update(path, contents => {
-    claim if succeeds { with_answer(contents, tasted, cup) returned result }
+    claim if succeeds { with_answer(contents, plan, tasted, cup) returned result }
 
-    with_answer(contents, tasted, cup)
+    with_answer(contents, plan, tasted, cup)
   })
 }
 
 // Returns what a file with these contents should hold once the answer has been offered.
-fn with_answer(contents: [u8], tasted: Card, cup: Cup) -> Change<Receipt> {
+fn with_answer(contents: [u8], plan: Plan, tasted: Card, cup: Cup) -> Change<Receipt> {
   claim if succeeds { decode(contents) returns _ }
   claim if decode(contents) returns was {
     is_waiting = was.card_for(tasted.holder) == tasted
-    succeeds and result.reply.was_counted == is_waiting and any now: Comparison {
-      holds(result.contents, now)
-        and if is_waiting { adds_answer(was, now, tasted, cup) } else { now == was }
+    if was.could_have_served(plan, tasted) {
+      succeeds and result.reply.was_counted == is_waiting and any now: Comparison {
+        holds(result.contents, now)
+          and if is_waiting { adds_answer(was, now, tasted, cup) } else { now == was }
+      }
+    } else {
+      fails FileChanged
     }
+  }
+
+  // Another comparison's file is left alone, and the right one takes the answer that it's due.
+  claim if decode(contents) returns was {
+    if was.plan != plan { fails } else if was.card_for(tasted.holder) == tasted { succeeds }
+  }
+
+  // With no panel, an answer is turned down only if its tray really has one.
+  claim if succeeds and not result.reply.was_counted and plan.panel is none {
+    if tasted.holder is none and decode(contents) returns was { tasted.number <= was.answers.size }
   }
 
   claim if succeeds {
@@ -171,6 +192,7 @@ fn with_answer(contents: [u8], tasted: Card, cup: Cup) -> Change<Receipt> {
   }
 
   var comparison = decode(contents)
+  if not comparison.could_have_served(plan, tasted) { fail FileChanged {} }
   was_counted = comparison.answer(tasted, cup)
   Change {
     contents: encode(comparison),
@@ -178,7 +200,10 @@ fn with_answer(contents: [u8], tasted: Card, cup: Cup) -> Change<Receipt> {
   }
 }
 
-pub fn hand_out(path: Path, taster: TasterName) -> Offer {
+// What a taster was offered, and the plan of the comparison that the file held.
+pub data Handout { offer: Offer, plan: Plan }
+
+pub fn hand_out(path: Path, taster: TasterName) -> Handout {
   claim never uses files except [io.update]
   claim before io.update(to, _, _, _) { to == path }
   claim if succeeds { io.update returned _ }
@@ -194,17 +219,17 @@ pub fn hand_out(path: Path, taster: TasterName) -> Offer {
   })
 }
 
-fn with_tray_held(contents: [u8], taster: TasterName) -> Change<Offer> {
+fn with_tray_held(contents: [u8], taster: TasterName) -> Change<Handout> {
   claim if succeeds { decode(contents) returns _ }
   claim if decode(contents) returns was {
-    succeeds and any now: Comparison {
-      holds(result.contents, now) and makes_offer(was, now, taster, result.reply)
+    succeeds and result.reply.plan == was.plan and any now: Comparison {
+      holds(result.contents, now) and makes_offer(was, now, taster, result.reply.offer)
     }
   }
 
   var comparison = decode(contents)
   offer = comparison.hand_out(taster)
-  Change { contents: encode(comparison), reply: offer }
+  Change { contents: encode(comparison), reply: Handout { offer, plan: comparison.plan } }
 }
 
 // Returns the number of the tray that was freed.

@@ -62,7 +62,7 @@ test "when three screens answer a tray at once, just one counts" {
   plan = prepared(6).plan
   create("tea.json", plan)
   receipts = simulate(only: [], () => {
-    tasks.map(Cup.all, cup => record("tea.json", plan.lineup.card(0), cup))
+    tasks.map(Cup.all, cup => record("tea.json", plan, plan.lineup.card(0), cup))
   })
 
   expect receipts.all(receipt => receipt.next == plan.lineup.card(1))
@@ -72,9 +72,24 @@ test "when three screens answer a tray at once, just one counts" {
 }
 
 test "an answer doesn't bring back a file that has gone" {
-  card = prepared(6).plan.lineup.card(0)
-  expect record("tea.json", card, :left) fails io.Error { reason: :missing, .. }
+  plan = prepared(6).plan
+  expect record("tea.json", plan, plan.lineup.card(0), :left) fails io.Error {
+    reason: :missing,
+    ..,
+  }
+
   expect not io.exists("tea.json")
+}
+
+test "a copy that ended, on other answers, before the tray that's keyed has changed" {
+  ended = tasted(prepared(60), "+++++++")
+  io.save("tea.json", encode(ended))
+  expect record(
+    "tea.json",
+    ended.plan,
+    ended.plan.lineup.card(each(7, 8)),
+    :left,
+  ) fails FileChanged {}
 }
 
 test "a file that has one name for both teas is still read" {
@@ -136,22 +151,25 @@ test "a panel's comparison reads back, with its waiting and unweighed answers" {
 }
 
 test "tasters who ask at once each get a tray of their own, and none of their answers is lost" {
-  create("tea.json", with_panel().plan)
+  plan = with_panel().plan
+  create("tea.json", plan)
   names: List<TasterName> = ["Asha", "Ben", "Chen", "Asha"]
-  offers = simulate(only: [], () => tasks.map(names, name => hand_out("tea.json", name)))
+  offers = simulate(only: [], () => tasks.map(names, name => hand_out("tea.json", name).offer))
   cards = offers.filter_map(offer => if offer is :tray(card) { card } else { none })
   expect cards[3] == cards[0] and cards[..3].map(card => card.number).sorted() == [1, 2, 3]
 
-  receipts = simulate(only: [], () => tasks.map(cards, card => record("tea.json", card, :left)))
+  receipts =
+    simulate(only: [], () => tasks.map(cards, card => record("tea.json", plan, card, :left)))
   expect receipts.count(receipt => receipt.was_counted) == 3
   expect load("tea.json").answers == [:left, :left, :left]
 }
 
 test "when an answer and a release meet, just one of them has the tray" {
-  create("tea.json", with_panel().plan)
-  :tray(card) = hand_out("tea.json", "Asha") else panic("every tray is free")
+  plan = with_panel().plan
+  create("tea.json", plan)
+  :tray(card) = hand_out("tea.json", "Asha").offer else panic("every tray is free")
   did_win = simulate(only: [], () => tasks.map([true, false], is_answer => {
-    if is_answer { return record("tea.json", card, :left).was_counted }
+    if is_answer { return record("tea.json", plan, card, :left).was_counted }
     (release("tea.json", "Asha") == 1) catch NotReleased.holds_nothing { false }
   }))
 

@@ -12,6 +12,9 @@ const faint = Style { dim: true }
 const min_columns = 30
 const min_rows = 8
 
+// With fewer rows than this, a tray's question gives way to a warning.
+const rows_for_question_and_warning = 10
+
 // The drawn cups need this much. With less, each is a line of text.
 const roomy_columns = 48
 const roomy_rows = 20
@@ -28,7 +31,7 @@ table key_for(cup: Cup) -> Char {
 pub fn show(edit booth: Booth, request: fn(TasterName) -> Reply, submit: fn(Card, Cup) -> Outcome)
     uses ui.View, Clock.monotonic {
   // The only card that's drawn is the one that a key would answer, and a pass answers at most once.
-  claim before tray(card, _) { (old booth).stage == :tasting(card) }
+  claim before tray(card, _, _) { (old booth).stage == :tasting(card) }
   claim before Booth.key_cup(current, cup, _) {
     current.stage == (old booth).stage and last keyed_cup returned keyed and keyed == cup
   }
@@ -37,7 +40,7 @@ pub fn show(edit booth: Booth, request: fn(TasterName) -> Reply, submit: fn(Card
 
   // No key answers a card unless it's drawn.
   claim before Booth.key_cup(current, _, _) {
-    if current.stage is :tasting(card) { tray(card, _) called }
+    if current.stage is :tasting(card) { tray(card, _, _) called }
   }
 
   var has_room = false, selected = booth.selected
@@ -45,7 +48,7 @@ pub fn show(edit booth: Booth, request: fn(TasterName) -> Reply, submit: fn(Card
     has_room = columns >= min_columns and rows >= min_rows
     is_roomy = columns >= roomy_columns and rows >= roomy_rows
     if has_room {
-      ui.column(height: :fill, () => page(booth, edit selected, is_roomy))
+      ui.column(height: :fill, () => page(booth, edit selected, is_roomy, rows))
     } else {
       ui.text("Make this window larger.", align: :center)
     }
@@ -96,7 +99,7 @@ fn keyed_cup() -> Cup? {
   none
 }
 
-fn page(booth: Booth, edit selected: Size, is_roomy: Bool) {
+fn page(booth: Booth, edit selected: Size, is_roomy: Bool, rows: Int) {
   if is_roomy {
     ui.label("Find the Odd Cup", style: Style { reverse: true }, align: :center)
   }
@@ -104,7 +107,8 @@ fn page(booth: Booth, edit selected: Size, is_roomy: Bool) {
   ui.spacer()
   match booth.stage {
     :choosing => roll(booth, edit selected, is_roomy)
-    :tasting(card) => tray(card, is_roomy)
+    :tasting(card) =>
+      tray(card, is_roomy, booth.warning.is_empty() or rows >= rows_for_question_and_warning)
     :between_trays(_, _) if booth.has_served => thanks("The next tray is coming up.")
     :between_trays(_, _) => ui.text("A tray is coming up.", align: :center)
     :over => thanks("This tasting is over. Please tell the organizer.")
@@ -139,7 +143,7 @@ fn thanks(message: Str) {
   ui.text(message, align: :center)
 }
 
-fn tray(card: Card, is_roomy: Bool) {
+fn tray(card: Card, is_roomy: Bool, has_question: Bool) {
   ui.column(gap: Int(is_roomy), () => {
     // The height is fixed so that a warning can't squeeze out the name.
     ui.column(height: :fixed(1 + Int(card.holder is not none)), () => {
@@ -156,7 +160,9 @@ fn tray(card: Card, is_roomy: Bool) {
       }
     }
 
-    ui.text("Which is odd? Press L, M or R. Guess if unsure.", align: :center)
+    if has_question {
+      ui.text("Which is odd? Press L, M or R. Guess if unsure.", align: :center)
+    }
   })
 }
 

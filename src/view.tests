@@ -202,6 +202,19 @@ test "a warning is shown whole on a small screen" {
   expect screen.press("m").words().list().join(" ").contains("then key it again.")
 }
 
+test "a taster is told if the file has changed, in any window, and the tray stays" {
+  size = (each(30, 47, 48, 80), each(8..=21))
+  var screen = if each(false, true) {
+    serving(:file_changed, size)
+  } else {
+    rig(:file_changed, size)
+  }
+
+  shown = screen.press("m")
+  expect as_one_line(shown).contains("Not counted: the file has changed. Fetch the organizer.")
+  expect shows_whole(shown, first) and screen.press("", after: 2s) == shown
+}
+
 test "a taster is told if the tray had been answered already" {
   var screen = rig(:not_counted(second))
   expect screen.press("r").contains("wasn't counted")
@@ -380,8 +393,13 @@ test "after an answer, a panel's screen thanks the taster and returns to the lis
 test "no run of keys takes a tray as the list opens or after a cup, without Up or Down" (
   strokes: List<(Stroke, ShortPause)>,
 ) {
-  outcome: Outcome? =
-    each(none, :counted(second), :not_counted(second), :save_failed("the disk is full"))
+  outcome: Outcome? = each(
+    none,
+    :counted(second),
+    :not_counted(second),
+    :file_changed,
+    :save_failed("the disk is full"),
+  )
   var screen = just_listed(:offered(:tray(held)))
   if outcome is some(result) {
     screen = serving(result)
