@@ -1084,3 +1084,29 @@ test "whatever the file has become, what the screen says of a key is true" with 
     expect screen_of(app).contains("counted") == (answered != 2)
   })
 }
+
+// Keys L, and leaves the screen stuck in its save, holding up the others, for about this long.
+fn get_stuck(app: HostProcess, time: Duration) {
+  set_disk_fault(:slow(time))
+  app.type_text("l")
+  wait(10ms)
+  set_disk_fault(:ok)
+}
+
+test "after 60 keys, a screen that waits for a stuck one closes within 4 seconds" with scenarios {
+  (has_panel, (closer, exit_code)) = (each(false, true), each(("q", 0), ("\x03", 130)))
+  on_a_machine(() => {
+    expect run_command(if has_panel { "new t --panel Asha,Ben" } else { "new t" }).exit_code == 0
+    stuck = if has_panel { screen_with("Asha", 1) } else { open_screen("t", "Tray 1") }
+    other = open_screen("t", "Q closes")
+    wait(2s)
+    get_stuck(stuck, 30s)
+    type_slowly(other, (if has_panel { "\r" } else { "m" }).repeat(60), 33ms)
+    other.type_text(closer)
+    expect other.wait_for_exit(4s) == exit_code
+
+    wait(1m)
+    expect_answers("t", `["left"]`)
+    expect read_file("t")?.contains("held") == false
+  })
+}
