@@ -1,4 +1,5 @@
 // These tests run the real main on a simulated machine.
+import random
 import extra/tui
 import server/scenarios {
   CommandResult, HostProcess, becomes_true, check_all_or_nothing, check_concurrent, main_host,
@@ -1108,5 +1109,42 @@ test "after 60 keys, a screen that waits for a stuck one closes within 4 seconds
     wait(1m)
     expect_answers("t", `["left"]`)
     expect read_file("t")?.contains("held") == false
+  })
+}
+
+// Types 20 keys, in under 2 seconds.
+fn type_flurry(app: HostProcess, edit rng: random.Rng) {
+  keys = ["l", "M", "r", "\r", "\r", "\x1b[A", "\x1b[B", "\x1b", "x"]
+  for _ in 0..20 {
+    app.type_text(keys[rng.below(keys.size)])
+    wait(Duration.from_ms(rng.below(100)))
+  }
+}
+
+// Ben's first key waits for Asha's screen, which comes free just before he gives up, just after, or
+// long after. On a retry, his screen has its warning up already, and so has nothing new to draw.
+test "no key that's pressed while a screen waits to save is saved, or keeps it from closing"
+    with scenarios {
+  (has_tray, is_retry) = (each(false, true), each(false, true))
+  stuck_for = each(2500ms, 3500ms, 30s)
+  (closing_keys, exit_code) =
+    each(("", none), ("q", some(0)), ("\x1bQ", some(0)), ("\x1b\x03", some(130)))
+  var rng =
+    random.new(u64(stuck_for.ms() + closing_keys.size + 4 * Int(has_tray) + 8 * Int(is_retry)))
+  with_a_panel("--trays 3", () => {
+    (asha, ben) = (screen_with("Asha", 1), open_list())
+    if has_tray { take_tray(ben, "Ben", 2) } else { ben.type_text("\x1b[B") }
+    first_key = if has_tray { "m" } else { "\r" }
+    get_stuck(asha, if is_retry { stuck_for + 4s } else { stuck_for })
+    type_slowly(ben, first_key.repeat(1 + Int(is_retry)), 4s)
+    type_flurry(ben, edit rng)
+    wait(100ms)
+    type_slowly(ben, closing_keys, 100ms)
+    expect ben.wait_for_exit(4s) == exit_code
+
+    wait(1m)
+    turns = [`"free"`, `{"held":"Ben"}`, `{"answered":["Ben","middle"]}`]
+    turn = turns[Int(has_tray) + Int(stuck_for < 3s)]
+    expect read_file("t")?.contains(`[{"answered":["Asha","left"]},` + turn + `,"free"]`) == true
   })
 }
