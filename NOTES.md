@@ -23,6 +23,7 @@ None.
 - After Ctrl-Z and `fg`, the tray that was up waits for the quiet second too. If the program is frozen in any other way, as by `kill -STOP`, that tray stays up, and a key that's pressed meanwhile answers it.
 - A window of under 30 columns or 8 rows only asks to be made larger, and takes no answer or name. The same tray then comes up again, after the quiet second.
 - If saving fails, the screen says that the answer may not be saved, and keeps the tray. If that answer did reach the file, it's the one that counts. A screen waits at most 3 seconds for another screen to finish saving.
+- A cup's key or Enter that's pressed during a save, or before the screen has shown how it went, does nothing, then or later. Other keys act once the save is over, so Q or Ctrl-C closes a screen that's waiting for another within 4 seconds. A screen whose own write is stuck closes only when that ends.
 - If two screens show the same tray, the first answer counts, and the other taster is told that theirs didn't.
 - If the file holds another comparison than the one that served the tray, a cup's key saves nothing, and the screen keeps the tray and says that the file has changed. Any difference in the teas, limits, orders, codes or panel makes it another. With no panel, the same goes for a copy that lacks an earlier tray's answer, or that ended before this tray.
 - In a window of under 10 rows, a tray's question gives way to a warning.

@@ -1,5 +1,6 @@
 // What the tasting screen knows. It's given cards and a panel's names, and nothing else of a
 // comparison, so it has no tea or score to give away.
+import ./keyboard { Keyboard }
 import ./panel { Names, TasterName }
 import ./rota { Offer, Refusal }
 import ./trays { Card, Cup }
@@ -109,7 +110,10 @@ pub fn Booth.choose(edit self, request: fn(TasterName) -> Reply) {
   }
 }
 
-fn ask(taster: TasterName, request: fn(TasterName) -> Reply) -> Reply { request(taster) }
+fn ask(taster: TasterName, request: fn(TasterName) -> Reply) -> Reply {
+  Keyboard.note_save()
+  request(taster)
+}
 
 table explanation(reason: Refusal) -> Str {
   :had_share    => "You have had your share of the trays."
@@ -176,7 +180,10 @@ pub fn Booth.key_cup(edit self, cup: Cup, submit: fn(Card, Cup) -> Outcome) {
 }
 
 // Claims can't name a parameter's calls, so `submit` is called through this.
-fn send(card: Card, cup: Cup, submit: fn(Card, Cup) -> Outcome) -> Outcome { submit(card, cup) }
+fn send(card: Card, cup: Cup, submit: fn(Card, Cup) -> Outcome) -> Outcome {
+  Keyboard.note_save()
+  submit(card, cup)
+}
 
 spec fn is_waiting_for(stage: Stage, next: Card?) -> Bool {
   match stage {

@@ -10,6 +10,7 @@ import extra/term_ui as ui
 import ./booth { Booth, Outcome, Reply }
 import ./comparison { Plan, TeaName }
 import ./evidence { Limits, Risk, Share }
+import ./keyboard { Backlog, Keyboard, Watcher }
 import ./outlook
 import ./panel { Allowance, Panel, TasterName, parse_names }
 import ./report
@@ -219,24 +220,27 @@ fn taste(path: Path) -> u8 {
 
   var state = Sitting { booth: opening, plan: Frozen.of(comparison.plan) }
   options = ui.Options { uses_mouse: false }
-  (ending, received) = terminal.full_screen(time_to_stop, screen => with ScreenIo = screen.io() {
-    ui.run(edit state, options, (edit draft, edit provider) => with ui.View = edit provider {
-      served_from = copy draft.plan
-      view.show(
-        edit draft.booth,
-        taster => {
-          claim request.calls.size == 1 and request(path, taster, _) returned result
+  (ending, received) = terminal.full_screen(
+    time_to_stop,
+    screen => with ScreenIo = screen.io(), Keyboard = Backlog.new(), ScreenIo = Watcher {} {
+      ui.run(edit state, options, (edit draft, edit provider) => with ui.View = edit provider {
+        served_from = copy draft.plan
+        view.show(
+          edit draft.booth,
+          taster => {
+            claim request.calls.size == 1 and request(path, taster, _) returned result
 
-          request(path, taster, edit draft.plan)
-        },
-        (card, cup) => {
-          claim submit.calls.size == 1 and submit(path, served_from, card, cup) returned result
+            request(path, taster, edit draft.plan)
+          },
+          (card, cup) => {
+            claim submit.calls.size == 1 and submit(path, served_from, card, cup) returned result
 
-          submit(path, served_from, card, cup)
-        },
-      )
-    })
-  }) catch e {
+            submit(path, served_from, card, cup)
+          },
+        )
+      })
+    },
+  ) catch e {
     return io.report(1, "oddcup: can't use the terminal: {e}")
   }
 

@@ -97,7 +97,8 @@ pub fn load(path: Path) -> Comparison {
   decode(io.read(path))
 }
 
-// How long to wait for another screen's save. The screen reads no keys meanwhile, not even Ctrl-C.
+// How long to wait for another screen's save. The screen handles no keys meanwhile, not even
+// Ctrl-C.
 const max_wait = 3s
 
 // What a file should hold next, and what to tell whoever asked for the change.

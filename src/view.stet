@@ -2,6 +2,7 @@
 import extra/term_ui as ui
 import extra/tui { Event, Style }
 import ./booth { Booth, Outcome, Reply, tick_period }
+import ./keyboard { Keyboard }
 import ./panel { TasterName }
 import ./trays { Card, Code, Cup }
 
@@ -29,7 +30,7 @@ table key_for(cup: Cup) -> Char {
 // `request` hands out a tray, and `submit` records an answer. They're the screen's only ways to the
 // comparison.
 pub fn show(edit booth: Booth, request: fn(TasterName) -> Reply, submit: fn(Card, Cup) -> Outcome)
-    uses ui.View, Clock.monotonic {
+    uses ui.View, Clock.monotonic, Keyboard {
   // The only card that's drawn is the one that a key would answer, and a pass answers at most once.
   claim before tray(card, _, _) { (old booth).stage == :tasting(card) }
   claim before Booth.key_cup(current, cup, _) {
@@ -58,13 +59,16 @@ pub fn show(edit booth: Booth, request: fn(TasterName) -> Reply, submit: fn(Card
   pressed = any_key()
   if pressed is some(event) { booth.note_key(event is :key(:up | :down, :plain)) }
 
+  // Keys are listened for even while they're stale, as the view doesn't run again when that ends.
+  is_in_time = Keyboard.timing() is :in_time
+
   // After Ctrl-Z, the library hands the terminal back to the shell.
   if pressed is some(:key(:char('z'), :ctrl)) or not has_room {
     booth.hide_tray()
   } else if keyed_cup() is some(cup) {
-    booth.key_cup(cup, submit)
+    if is_in_time { booth.key_cup(cup, submit) }
   } else if booth.stage is :choosing and ui.is_pressed(:enter) {
-    booth.choose(request)
+    if is_in_time { booth.choose(request) }
   } else if booth.can_go_back() and ui.is_pressed(:escape) {
     booth.go_back()
   }

@@ -2,7 +2,10 @@
 import system { FsError }
 import tasks
 import extra/tui
+import ./keyboard { Backlog }
 import ./panel { Names }
+
+with Keyboard = Backlog.new()
 
 const first = Card { number: 1, codes: [472, 815, 203] }
 const second = Card { number: 2, codes: [650, 118, 934] }
@@ -51,7 +54,7 @@ fn Rig.freeze(edit self, time: Duration) {
 
 fn Rig.draw(edit self) -> tui.Frame {
   Rig { booth, session, outcome, submitted, reply, chosen } = edit self
-  session.render((edit provider) => with ui.View = edit provider {
+  frame = session.render((edit provider) => with ui.View = edit provider {
     show(
       edit booth,
       taster => {
@@ -64,6 +67,11 @@ fn Rig.draw(edit self) -> tui.Frame {
       },
     )
   })
+
+  // As in the program, the frame is written, and then the screen asks for more keys.
+  Keyboard.end_gathering()
+  _ = Keyboard.next(1)
+  frame
 }
 
 test "the screen shows the tray's codes in order, however little room it has" {
