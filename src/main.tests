@@ -1,5 +1,6 @@
 // These tests run the real main on a simulated machine.
 import random
+import tasks
 import extra/tui
 import server/scenarios {
   CommandResult, HostProcess, becomes_true, check_all_or_nothing, check_concurrent, main_host,
@@ -1146,5 +1147,87 @@ test "no key that's pressed while a screen waits to save is saved, or keeps it f
     turns = [`"free"`, `{"held":"Ben"}`, `{"answered":["Ben","middle"]}`]
     turn = turns[Int(has_tray) + Int(stuck_for < 3s)]
     expect read_file("t")?.contains(`[{"answered":["Asha","left"]},` + turn + `,"free"]`) == true
+  })
+}
+
+// Whether the terminals take output, which flow control or Scroll Lock can stop.
+shared port Flow = FlowControl { is_paused, set_paused }
+type FlowControl { is_off: Bool = false }
+
+fn FlowControl.is_paused(self) -> Bool { @is_off }
+fn FlowControl.set_paused(edit self, is_paused: Bool) { @is_off = is_paused }
+
+data PausableOutput {}
+
+PausableOutput is Stdout {
+  forward write, flush
+
+  fn write_unbuffered(self, data: [u8], more_ms: Int) -> Stdout.write_unbuffered {
+    while Flow.is_paused() {
+      if tasks.sleep(10ms) is not :woke { return :canceled }
+    }
+
+    Stdout.write_unbuffered(data, more_ms)
+  }
+}
+
+fn with_flow_control(settings: Str, scene: fn()) {
+  scenarios.run(() => with Stdout = PausableOutput {} { main() }, autostart: false, () => {
+    expect run_command("new t {settings}").exit_code == 0
+    scene()
+  })
+}
+
+test "a second key while output is paused doesn't answer the next tray"
+    with scenarios, Flow = FlowControl {} {
+  gap = each(200ms, 2s, 5s)
+  with_flow_control("", () => {
+    app = open_screen("t", "Tray 1")
+    Flow.set_paused(true)
+    type_slowly(app, "ll", gap)
+    wait(10s - gap)
+    expect screen_of(app).contains("Tray 1")
+
+    Flow.set_paused(false)
+    press(app, "", "Tray 2")
+    expect_answers("t", `["left"]`)
+    press(app, "m", "Thank you")
+    expect_answers("t", `["left","middle"]`)
+  })
+}
+
+test "Enter and a cup's key while output is paused take a tray, and don't answer it"
+    with scenarios, Flow = FlowControl {} {
+  with_flow_control("--panel Asha,Ben", () => {
+    app = open_list()
+    wait(1s)
+    Flow.set_paused(true)
+    type_slowly(app, "\rm", 2s)
+    wait(8s)
+    expect screen_of(app).contains("Who is tasting?")
+
+    Flow.set_paused(false)
+    press(app, "", "for Asha")
+    wait(2s)
+    expect screen_of(app).contains("Tray 1")
+    expect_answers("t", "[]")
+  })
+}
+
+test "a key doesn't answer the next tray if output was paused after the thanks"
+    with scenarios, Flow = FlowControl {} {
+  with_flow_control("", () => {
+    app = open_screen("t", "Tray 1")
+    press(app, "l", "Thank you")
+    Flow.set_paused(true)
+    wait(2s)
+    app.type_text("l")
+    wait(8s)
+
+    Flow.set_paused(false)
+    press(app, "", "Tray 2")
+    expect_answers("t", `["left"]`)
+    press(app, "m", "Thank you")
+    expect_answers("t", `["left","middle"]`)
   })
 }
