@@ -1231,3 +1231,49 @@ test "a key doesn't answer the next tray if output was paused after the thanks"
     expect_answers("t", `["left","middle"]`)
   })
 }
+
+// Notes each cup that's keyed while a tray is on the terminal, as (the tray's number, the cup).
+fn fumble(app: HostProcess, edit rng: random.Rng) -> Set<(Int, Text)> {
+  var keyed = Set<(Int, Text)>()
+  for _ in 0..40 {
+    match rng.below(8) {
+      0 | 1 => Flow.set_paused(not Flow.is_paused())
+      2 | 3 => app.type_text("\x1b[A\r")
+      4 => app.type_text(["\x1b", "\x0c", "x"][rng.below(3)])
+      else => {
+        cup = Cup.all[rng.below(3)].name
+        if numbers_on(app).cut(' ').0.to_int() is some(number) { keyed.add((number, cup)) }
+        app.type_text(cup.first_bytes(1))
+      }
+    }
+
+    wait(Duration.from_ms(20 + rng.below([200, 2500][rng.below(2)])))
+  }
+
+  keyed
+}
+
+test "however output is paused, each answer was keyed while its tray was on the terminal"
+    with scenarios, Flow = FlowControl {} {
+  has_panel = each(false, true)
+  var rng = random.new(u64(each(0..20)))
+  with_flow_control("--noticing 1 {if has_panel { "--panel Asha,Ben" } else { "" }}", () => {
+    app = open_screen("t", "Q closes")
+    keyed = fumble(app, edit rng)
+    Flow.set_paused(false)
+    wait(3s)
+    answers = saved_answers()
+    for tray, cup in answers { expect keyed.has((tray + 1, cup)) }
+
+    // The tasting carries on from there.
+    press(app, "\x1b[A\r", "Tray {answers.size + 1}")
+    press(app, "m", "Thank you")
+    expect saved_answers() == answers + ["middle"]
+  })
+}
+
+fn saved_answers() -> List<Text> {
+  saved = read_file("t") else panic("the file has gone")
+  (_, some(rest)) = saved.cut_text(`"answers":[`) else panic("every file has a list of answers")
+  rest.cut(']').0.split(',').filter(cup => not cup.is_empty()).map(cup => cup.replace(`"`, ""))
+}
