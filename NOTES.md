@@ -16,10 +16,12 @@ None.
 10. Printing the CSV changes nothing in the comparison's file.
 11. Keys that follow an answer without a second's break neither answer nor take another tray, unless Up or Down is among them.
 12. The reason that the screen gives for not counting a key is true.
+13. An answer counts only for a tray that the screen had shown before the key was pressed.
 
 ## Other rules
 - An answer is final. There's no undo, and no way to skip a tray, so a taster who can't tell has to guess.
 - When the screen opens and after an answer, or with a panel when a name is chosen, the next tray comes up once all keys have been left alone for a second. Until then none answers it. A paste counts as a key, and so does Esc where it doesn't go back. If the program is frozen or suspended meanwhile, the second starts again.
+- A tray counts as shown once the terminal has taken it. While output is paused, a cup's key can answer only the tray that was already up, and once a frame is held up, keys act only when it resumes. The next tray comes up then, or a second later.
 - After Ctrl-Z and `fg`, the tray that was up waits for the quiet second too. If the program is frozen in any other way, as by `kill -STOP`, that tray stays up, and a key that's pressed meanwhile answers it.
 - A window of under 30 columns or 8 rows only asks to be made larger, and takes no answer or name. The same tray then comes up again, after the quiet second.
 - If saving fails, the screen says that the answer may not be saved, and keeps the tray. If that answer did reach the file, it's the one that counts. A screen waits at most 3 seconds for another screen to finish saving.

@@ -18,6 +18,8 @@ Runs a blind triangle test of two teas. Each tray has three coded cups, two alik
 
 An answer is final. So a tray comes up only when all keys have been left alone for a second, and typing "middle" answers just one. But once a tray is up, L, M or R answers it at once, even within a word: "the middle one" answers middle, and "centre" answers right.
 
+While the terminal's output is paused, as by flow control or Scroll Lock on a Linux console, a key can answer only the tray that was already up. **The program can't notice a pause further along,** where its output is accepted but not shown: a frozen or scrolled-back terminal window, a stalled SSH link, tmux or screen, a serial port with room in its buffer, or a monitor that's off. If keys still get through one of those, a key after a second's break answers the next tray unseen. So tell tasters to fetch the organizer if the screen doesn't change, and not to press again.
+
 If the screen says that the file has changed, it has been prepared again or replaced by an older copy, and nothing was saved. Put the right file back and have the cup keyed again, or close the screen and open it on the new one.
 
 | Option of `new` | Default | Meaning |

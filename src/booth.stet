@@ -38,7 +38,7 @@ fn Quiet.begin() -> Quiet {
 // Returns none once the quiet time is up.
 fn Quiet.after_tick(self) -> Quiet? {
   now = Clock.monotonic()
-  since = if now - @last_tick > max_tick_gap { now } else { @since }
+  since = if now - @last_tick > max_tick_gap or Keyboard.is_behind() { now } else { @since }
   if now - since >= quiet_time { none } else { Quiet { since, last_tick: now } }
 }
 
@@ -138,10 +138,14 @@ pub fn Booth.go_back(edit self) {
 pub fn Booth.note_key(edit self, is_up_or_down: Bool) {
   claim match old @stage {
     :between_trays(next, _) => is_waiting_for(@stage, next)
-    else => @stage == old @stage
+    :tasting(card) => @stage == old @stage or is_waiting_for(@stage, card)
+    :choosing | :over => @stage == old @stage
   }
 
-  if @stage is :between_trays(next, _) { @stage = waiting_for(next) }
+  // A tray that was held up on its way to the terminal has to wait for its quiet second too.
+  was_too_soon =
+    Keyboard.timing() is :before_tray(last_key) and Clock.monotonic() - last_key < quiet_time
+  if @stage is :between_trays(_, _) or was_too_soon { @hide_tray() }
 
   // The list's second may have run out since the last tick.
   is_list_waiting = @list_wait?.after_tick() is not none
@@ -259,9 +263,10 @@ pub fn Booth.tick(edit self) {
 
   @list_wait = @list_wait?.after_tick()
   :between_trays(next, quiet) = @stage else return
-  @stage = if quiet.after_tick() is some(longer) {
-    :between_trays(next, longer)
+  if quiet.after_tick() is some(longer) {
+    @stage = :between_trays(next, longer)
   } else {
-    :tasting(next)
+    @stage = :tasting(next)
+    Keyboard.note_tray()
   }
 }

@@ -1,7 +1,8 @@
 // Tells the screen whether a key was pressed in time to mean what it would mean now.
 //
-// term_ui reads no keys while the screen saves, and then gives them to it as if they were new. So
-// they're read here first, into a backlog, and count as stale until the last has been handled.
+// term_ui reads no keys while the screen saves, or while the terminal's output is paused, and then
+// gives them to it as if they were new. So they're read here first, into a backlog, and count as
+// stale until the last has been handled.
 import screen_io { ScreenIo }
 import tasks
 
@@ -9,14 +10,26 @@ import tasks
 // purpose.
 const gathering_time = 20ms
 
-// When the key that's being handled was pressed.
-pub type Timing = in_time | during_save
+// When the key that's being handled was pressed. `before_tray` means before the terminal had taken
+// the tray that's up, and has the time of the last such key.
+pub type Timing = in_time | during_save | before_tray(last_key: MonotonicTime)
 
-pub shared port Keyboard = Backlog { timing, note_save, needs_gathering, add, end_gathering, next }
+pub shared port Keyboard = Backlog {
+  timing,
+  is_behind,
+  note_save,
+  note_tray,
+  needs_gathering,
+  begin_gathering,
+  add,
+  end_gathering,
+  next,
+}
 
 pub type Backlog {
   keys: List<u8> = [],
   key_timing: Timing = :in_time,
+  is_gathering: Bool = false,
   // Whether every stale key has been read from the terminal.
   is_gathered: Bool = true,
 }
@@ -25,15 +38,29 @@ pub fn Backlog.new() -> Backlog { Backlog {} }
 
 fn Backlog.timing(self) -> Timing { @key_timing }
 
+// Whether there may be keys that the screen hasn't been given yet.
+fn Backlog.is_behind(self) -> Bool { @is_gathering or not @keys.is_empty() }
+
 // Call this as a save begins.
 fn Backlog.note_save(edit self) { (@key_timing, @is_gathered) = (:during_save, false) }
 
-fn Backlog.needs_gathering(self) -> Bool { not @is_gathered }
+// Call this when the next frame will bring up a tray.
+fn Backlog.note_tray(edit self) {
+  (@key_timing, @is_gathered) = (:before_tray(Clock.monotonic()), false)
+}
 
-fn Backlog.add(edit self, keys: [u8]) { @keys.extend(keys) }
+// A tray is always followed by a frame, but a save may change nothing on the screen.
+fn Backlog.needs_gathering(self) -> Bool { @key_timing is :during_save and not @is_gathered }
+
+fn Backlog.begin_gathering(edit self) { @is_gathering = true }
+
+fn Backlog.add(edit self, keys: [u8]) {
+  @keys.extend(keys)
+  if @key_timing is :before_tray(_) { @key_timing = :before_tray(Clock.monotonic()) }
+}
 
 fn Backlog.end_gathering(edit self) {
-  @is_gathered = true
+  (@is_gathering, @is_gathered) = (false, true)
 
   // With the gap between them lost, Esc and then Q or Ctrl-C would be read as one key with Alt, and
   // wouldn't close the screen. So that Esc is spelled out, as in kitty's keyboard protocol.
@@ -43,7 +70,7 @@ fn Backlog.end_gathering(edit self) {
 // term_ui asks for more keys only when it has handled all that it was given.
 fn Backlog.next(edit self, max_bytes: Size) -> List<u8>? {
   if @keys.is_empty() {
-    @key_timing = :in_time
+    if @is_gathered { @key_timing = :in_time }
     return none
   }
 
@@ -57,12 +84,12 @@ pub data Watcher {}
 pub Watcher is ScreenIo {
   forward size, palette, is_full_screen, hold, release, write, wait_for_resize, suspend
 
-  // Keys are gathered before the text is written, so a quick reply to it is never taken for stale.
+  // Keys are gathered until the terminal takes the text, and no later, so that a quick reply to it
+  // is never taken for stale.
   fn draw(self, text: Str) -> ScreenIo.draw { gather_keys_during(() => ScreenIo.draw(text)) }
 
   fn read(self, max_bytes: Size) -> ScreenIo.read {
-    // There's no draw after a save that changes nothing on the screen. This read's time limit is
-    // that of the next timer, which may have passed.
+    // This read's time limit is that of the next timer, which may have passed.
     if Keyboard.needs_gathering() {
       tasks.uncanceled(1s, () => gather_keys_during(() => { _ = tasks.sleep(gathering_time) }))
     }
@@ -73,6 +100,7 @@ pub Watcher is ScreenIo {
 
 // Adds the keys that are waiting to the backlog, and any that come before `work` ends.
 fn gather_keys_during<R: Any>(work: fn() -> R) -> R {
+  Keyboard.begin_gathering()
   outcome = tasks.cancel_when(work, gather_keys)
   Keyboard.end_gathering()
   outcome

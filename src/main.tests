@@ -1151,22 +1151,32 @@ test "no key that's pressed while a screen waits to save is saved, or keeps it f
 }
 
 // Whether the terminals take output, which flow control or Scroll Lock can stop.
-shared port Flow = FlowControl { is_paused, set_paused }
-type FlowControl { is_off: Bool = false }
+shared port Flow = FlowControl { is_paused, set_paused, pass }
+type FlowControl { is_off: Bool = false, held: List<u8> = [] }
 
 fn FlowControl.is_paused(self) -> Bool { @is_off }
 fn FlowControl.set_paused(edit self, is_paused: Bool) { @is_off = is_paused }
 
+// Returns what may go to the terminal now.
+fn FlowControl.pass(edit self, data: [u8]) -> List<u8> {
+  @held.extend(data)
+  if @is_off { [] } else { replace(edit @held, []) }
+}
+
 data PausableOutput {}
 
 PausableOutput is Stdout {
-  forward write, flush
+  forward flush
+
+  // This can't wait, as a real one would, so its bytes go out with the first write after the pause.
+  fn write(self, data: [u8]) { Stdout.write(Flow.pass(data)) }
 
   fn write_unbuffered(self, data: [u8], more_ms: Int) -> Stdout.write_unbuffered {
     while Flow.is_paused() {
       if tasks.sleep(10ms) is not :woke { return :canceled }
     }
 
+    Stdout.write(Flow.pass([]))
     Stdout.write_unbuffered(data, more_ms)
   }
 }
@@ -1276,4 +1286,24 @@ fn saved_answers() -> List<Text> {
   saved = read_file("t") else panic("the file has gone")
   (_, some(rest)) = saved.cut_text(`"answers":[`) else panic("every file has a list of answers")
   rest.cut(']').0.split(',').filter(cup => not cup.is_empty()).map(cup => cup.replace(`"`, ""))
+}
+
+test "a key that's held through a pause and beyond it answers no more trays, and takes none"
+    with scenarios, Flow = FlowControl {} {
+  (has_panel, pause_from, held_from) = (each(false, true), each(0ms, 300ms), each(300ms, 2s))
+  with_flow_control(if has_panel { "--panel Asha,Ben" } else { "" }, () => {
+    app = if has_panel { screen_with("Asha", 1) } else { open_screen("t", "Tray 1") }
+    app.type_text("l")
+    wait(pause_from)
+    Flow.set_paused(true)
+    wait(held_from)
+    key = if has_panel and held_from < 1s { "\r" } else { "l" }
+    type_slowly(app, key.repeat(6), 500ms)
+    Flow.set_paused(false)
+    wait(400ms)
+    type_slowly(app, key.repeat(6), 500ms)
+    wait(2s)
+    expect saved_answers() == ["left"] and read_file("t")?.contains("held") == false
+    expect screen_of(app).contains(if has_panel { "Who is tasting?" } else { "Tray 2" })
+  })
 }

@@ -1,5 +1,5 @@
 #!/usr/bin/env python3
-"""Runs the built program, $PROGRAM, on pseudo-terminals: short, long and panel tastings."""
+"""Runs the built program, $PROGRAM, on pseudo-terminals: short, paused, long and panel tastings."""
 import atexit
 import csv
 import fcntl
@@ -53,10 +53,11 @@ class Screen:
     """A tasting screen on a terminal of its own, which is killed if it's left open."""
 
     def __init__(self, file):
-        self.keyboard, terminal = pty.openpty()
+        self.keyboard, self.terminal = pty.openpty()
         self.settings = termios.tcgetattr(self.keyboard)
-        fcntl.ioctl(terminal, termios.TIOCSWINSZ, struct.pack("4H", 24, 80, 0, 0))
-        self.program = subprocess.Popen([PROGRAM, "taste", file], stdin=terminal, stdout=terminal)
+        fcntl.ioctl(self.terminal, termios.TIOCSWINSZ, struct.pack("4H", 24, 80, 0, 0))
+        self.program = subprocess.Popen([PROGRAM, "taste", file], stdin=self.terminal,
+                                        stdout=self.terminal)
         atexit.register(self.program.kill)
 
     def press(self, keys):
@@ -89,6 +90,27 @@ def taste(file, trays):
 run("new", "short.json")
 taste("short.json", read_sheet("short.json")[:7])
 assert run("report", "short.json").startswith("A difference was found.")
+
+# The terminal's output is paused before the first key, and then after the thanks for the second.
+run("new", "paused.json")
+trays = read_sheet("paused.json")
+screen = Screen("paused.json")
+screen.wait_for(trays[0][0][2])
+termios.tcflow(screen.terminal, termios.TCOOFF)
+screen.press("l")
+for (codes, _), key in zip(trays[1:], "mr"):
+    time.sleep(2)
+    screen.press("l")
+    time.sleep(2)
+    termios.tcflow(screen.terminal, termios.TCOON)
+    screen.wait_for(codes[2])
+    screen.press(key)
+    screen.wait_for("Thank")
+    termios.tcflow(screen.terminal, termios.TCOOFF)
+termios.tcflow(screen.terminal, termios.TCOON)
+screen.close()
+with open("paused.json") as file:
+    assert json.load(file)["answers"] == ["left", "middle", "right"]
 
 # So faint a difference can't be settled, and every tray is served.
 run("new", "long.json", "--trays", "3000", "--noticing", "0.1")
