@@ -34,7 +34,9 @@ pub fn show(edit booth: Booth, request: fn(TasterName) -> Reply, submit: fn(Card
   // The only card that's drawn is the one that a key would answer, and a pass answers at most once.
   claim before tray(card, _, _) { (old booth).stage == :tasting(card) }
   claim before Booth.key_cup(current, cup, _) {
-    current.stage == (old booth).stage and last keyed_cup returned keyed and keyed == cup
+    (current.stage is not :tasting(_) or current.stage == (old booth).stage)
+      and last keyed_cup returned keyed
+      and keyed == cup
   }
 
   claim Booth.key_cup.calls.size <= 1
@@ -43,6 +45,10 @@ pub fn show(edit booth: Booth, request: fn(TasterName) -> Reply, submit: fn(Card
   claim before Booth.key_cup(current, _, _) {
     if current.stage is :tasting(card) { tray(card, _, _) called }
   }
+
+  // A key that's known to be stale neither answers a tray nor takes one.
+  claim before Booth.key_cup(_, _, _) { last Keyboard.timing returned :in_time }
+  claim before Booth.choose(_, _) { last Keyboard.timing returned :in_time }
 
   var has_room = false, selected = booth.selected
   ui.with_size((columns, rows) => {
