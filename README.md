@@ -82,8 +82,11 @@ A *card* is all that the screen is told of a tray: its number, its codes and any
 **Tasting**
 - With no panel, the card that describes the waiting tray depends only on the codes and on how many trays have been answered, and not on the teas, the orders or the score.
 - A key can answer only the card that's on the screen, and at most once. It answers nothing between trays, on the list of names or on the closing screen. How the card is drawn, and that L, M and R do answer it with the right cup, are only tested.
-- The screen is told that an answer counted only once it's been saved. If saving fails, the screen keeps the tray.
-- An answer is accepted just when the comparison is open and it's for the tray that's waiting, or with a panel, for the tray that its taster holds. It's added once, and changes neither the plan nor an earlier answer.
+- A key that's known to have come during a save, or before its tray was shown, neither answers a tray nor takes one. Noticing those keys is only tested.
+- The screen is told that an answer counted only once it's been saved. If saving fails, or the file has changed, the screen keeps the tray.
+- An answer goes to the file with a plan, and nothing is saved if the file holds another. That it's the plan that the tray was served from is only tested.
+- With no panel, an answer is turned down as coming too late only if the file has an answer for that tray.
+- In the right file, an answer is accepted just when the comparison is open and it's for the tray that's waiting, or with a panel, for the tray that its taster holds. It's added once, and changes neither the plan nor an earlier answer.
 - A comparison ends exactly when its evidence, worked out in tray order with no rounding, is at or beyond a limit, or its trays have all been answered. Its finding is "difference" just when that's the upper limit, and no answer is taken afterward.
 
 **With a panel**
@@ -117,10 +120,13 @@ Each time a file is read, it's refused if a run is unbalanced, two cups share a 
 - That the screen, with its warnings, shows nothing else of a comparison, and looks the same for every finding and every taster's score.
 - The list of names and its keys, the holder's name on a tray, and the wording of each refusal.
 - That the next tray does come up, and that it isn't answered by a key that's held, typed before the screen opened or during Ctrl-Z, or pressed while the program was frozen between trays.
+- That keys which follow an answer without a second's break neither answer nor take another tray, unless Up or Down is among them.
+- That while the terminal's output is paused, a key answers no tray but the one that was up.
+- That the reason that's shown for not counting a key is true, whatever has replaced the file.
 - That orders are drawn evenly, and that one run doesn't foretell another.
 - The sheet's heading and totals, the report below its first line, with each taster's counts and score, the number that `release` prints, and the chances from `new`.
 - The CSV's column names, `order` and `evidence` figures, how its cells are quoted and joined, and that its rows agree with the final report's lines.
 - That saving and loading succeed on a working disk, and that no acknowledged answer or held tray is lost to a kill, a power cut, a full, slow or failing disk, or other screens on the same file.
-- That a warning allows for an answer that did reach the file, and that a screen that's stuck in a save doesn't hang another.
+- That a warning allows for an answer that did reach the file, and that a screen that's stuck in a save doesn't keep another from closing within 4 seconds, however many keys are pressed on it.
 
 Nothing stops a taster from choosing someone else's name, or someone who can open the file from reading the teas, or editing it into another valid comparison.
