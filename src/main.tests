@@ -18,8 +18,8 @@ fn sheet_rows(file: Str) -> List<List<Text>> {
     .filter(words => words.size == 7 and words[0].to_int() is not none)
 }
 
-fn screen_of(app: HostProcess) -> Text {
-  var pane = tui.Pane.new(80, 24, 0)
+fn screen_of(app: HostProcess, columns: tui.Dimension = 80, rows: tui.Dimension = 24) -> Text {
+  var pane = tui.Pane.new(columns, rows, 0)
   _ = pane.push(app.terminal_output().bytes)
   pane.frame(0).text()
 }
@@ -1305,5 +1305,106 @@ test "a key that's held through a pause and beyond it answers no more trays, and
     wait(2s)
     expect saved_answers() == ["left"] and read_file("t")?.contains("held") == false
     expect screen_of(app).contains(if has_panel { "Who is tasting?" } else { "Tray 2" })
+  })
+}
+
+// Runs `new t` with a panel of that taster and Ben, or with none. Returns a screen with tray 1 up,
+// and the lines that show that tray in a small window.
+fn first_tray(taster: Str?, settings: Str = "") -> (HostProcess, List<Text>) {
+  panel = if taster is some(name) { "--panel {name},Ben" } else { "" }
+  expect run_command("new t {panel} {settings}").exit_code == 0
+  app = start_command("taste t", has_terminal: true)
+  var lines: List<Text> = ["Tray 1"]
+  if taster is some(name) {
+    press(app, "", "Who is tasting?")
+    app.type_text("\x1b[A\r")
+    lines.push("for {name}")
+  }
+
+  press(app, "", "Tray 1")
+  row = sheet_rows("t")[0]
+  (app, lines + ["L: cup {row[1]}", "M: cup {row[3]}", "R: cup {row[5]}"])
+}
+
+// Makes the window 8 rows high, and types the keys. Expects the tray's lines, and then the warning.
+fn expect_in_8_rows(
+  app: HostProcess,
+  columns: tui.Dimension,
+  keys: Str,
+  tray: [Text],
+  warning: Str,
+) {
+  app.resize(columns, 8)
+  wait(1s)
+  app.type_text(keys)
+  wait(1s)
+  shown = screen_of(app, columns, 8).words().list().join(" ")
+  expect shown.starts_with("{tray.join(" ")} {warning}")
+}
+
+test "in the smallest windows a damaged file hides no cup, and one can be keyed again"
+    with scenarios {
+  columns = each(30, 31, 32, 33)
+  on_a_machine(() => {
+    (app, tray) = first_tray("Asha")
+    true_file = read_file("t") else panic("it was just saved")
+    write_file("t", "\{")
+    expect_in_8_rows(app, columns, "l", tray, "May not be saved")
+    expect read_file("t") == "\{"
+
+    write_file("t", true_file)
+    press(app, "r", "Thank you.")
+    expect screen_of(app, columns, 8).contains("Who is tasting?")
+    expect_answers("t", `["right"]`)
+    expect_report(["Asha has answered 1 tray."])
+  })
+}
+
+test "a window that shrinks cuts the warning and not the tray, until it grows again"
+    with scenarios {
+  on_a_machine(() => {
+    (app, tray) = first_tray("Asha")
+    write_file("t", "\{")
+    press(app, "l", "May not be saved")
+    large = screen_of(app)
+    expect large.words()
+      .list()
+      .join(" ")
+      .contains(
+        "May not be saved: the comparison's file is damaged. Fetch the organizer, then key it again."
+      )
+
+    expect_in_8_rows(app, 30, "", tray, "May not be saved")
+    app.resize(80, 24)
+    wait(1s)
+    expect screen_of(app) == large
+  })
+}
+
+test "the longest name and codes are whole at 30 by 8, with a damaged file" with scenarios {
+  on_a_machine(() => {
+    (app, tray) = first_tray("W".repeat(20), "--trays 3000")
+    write_file("t", "\{")
+    expect_in_8_rows(app, 30, "l", tray, "May not be saved")
+  })
+}
+
+test "at 30 by 8, a file that's prepared again leaves the tray and its warning whole"
+    with scenarios {
+  on_a_machine(() => {
+    (app, tray) = first_tray("Asha")
+    remove_file("t")
+    expect run_command("new t --panel Asha,Ben").exit_code == 0
+    expect_in_8_rows(app, 30, "l", tray, file_has_changed)
+  })
+}
+
+test "at 30 by 8, the tray is whole with a missing file, or a damaged one and no panel"
+    with scenarios {
+  (has_panel, is_missing) = each((true, true), (false, true), (false, false))
+  on_a_machine(() => {
+    (app, tray) = first_tray(if has_panel { "Asha" } else { none })
+    if is_missing { remove_file("t") } else { write_file("t", "\{") }
+    expect_in_8_rows(app, 30, "l", tray, "May not be saved")
   })
 }
