@@ -478,3 +478,72 @@ test "no name is chosen in a window that's too small" {
   var screen = listing(:offered(:tray(held)), (29, 24))
   expect screen.press("{down}\r").trim() == "Make this window larger." and screen.chosen.is_empty()
 }
+
+// Returns a screen whose tray has been keyed with that outcome, and is still up.
+fn warned(outcome: Outcome, card: Card) -> Rig {
+  var screen = if card.holder is none {
+    rig(outcome, card: card)
+  } else {
+    serving(outcome, card: card)
+  }
+
+  _ = screen.press("l")
+  screen.submitted = []
+  screen
+}
+
+// Few generated texts would take more than a row, so a reason is one that's repeated.
+type Repeats = Int where 0 <= it <= 40
+type NarrowColumns = Int where 28 <= it <= 60
+
+test "whatever the warning, a key answers just when the whole tray and its name are in sight" (
+  phrase: Text,
+  repeats: Repeats,
+  columns: NarrowColumns,
+  has_holder: Bool,
+  cup: Cup,
+) {
+  name = "W".repeat(20)
+  card = if has_holder { Card { ..with_long_codes, holder: name } } else { with_long_codes }
+  var screen = warned(:save_failed("it failed {phrase} ".repeat(repeats)), card)
+  for rows in reverse 6..=24 {
+    screen.session.resize((columns, rows))
+    shown = screen.press("")
+    is_usable = columns >= 30 and rows >= 8
+    expect shows_whole(shown, card) == is_usable
+    if is_usable {
+      expect shown.contains("for {name}") == has_holder
+      expect shown.contains("May not be saved") and shown.contains("Q closes")
+    }
+
+    _ = screen.press(["l", "m", "r"][Int(cup)])
+    expected = if is_usable { [(card.number, cup)] } else { List<(Int, Cup)>() }
+    expect replace(edit screen.submitted, []) == expected
+  }
+}
+
+fn without_spaces(text: Str) -> Text { text.words().list().join("") }
+
+test "a warning loses only its end, and only in the windows that README.md gives" {
+  reasons = FsError.all.map(error => "{error}") + ["the comparison's file is damaged"]
+  (reason, card) = (each(reasons), each(first, held))
+  warning = without_spaces("May not be saved: {reason}. Fetch the organizer, then key it again.")
+  var screen = warned(:save_failed(reason), card)
+  for columns in [30, 33, 38, 47, 48, 80] {
+    for rows in 8..=24 {
+      screen.session.resize((columns, rows))
+      shown = screen.press("")
+      expect shows_whole(shown, card)
+
+      lines = shown.lines()
+      top = lines.find_where(line => line.contains("May not be saved")) else panic("no warning")
+      kept = without_spaces(lines[top..rows - 1].join(""))
+      may_be_cut = rows < 12 or (rows == 20 and card.holder is not none)
+      expect kept == warning
+        or (may_be_cut and kept.strip_suffix("…") is some(start) and warning.starts_with(start))
+      if (columns, rows) == (30, 8) {
+        expect top == if card.holder is none { 4 } else { 5 }
+      }
+    }
+  }
+}
