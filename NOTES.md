@@ -17,6 +17,8 @@ None.
 11. Keys that follow an answer without a second's break neither answer nor take another tray, unless Up or Down is among them.
 12. The reason that the screen gives for not counting a key is true.
 13. An answer counts only for a tray that the screen had shown before the key was pressed.
+14. No warning hides a tray's number, its holder's name, or any of its codes or letters.
+15. A key answers a tray just when its number and codes are shown whole, unless it was pressed too early (rules 11 and 13) or during a save.
 
 ## Other rules
 - An answer is final. There's no undo, and no way to skip a tray, so a taster who can't tell has to guess.
@@ -28,7 +30,7 @@ None.
 - A cup's key or Enter that's pressed during a save, or before the screen has shown how it went, does nothing, then or later. Other keys act once the save is over, so Q or Ctrl-C closes a screen that's waiting for another within 4 seconds. A screen whose own write is stuck closes only when that ends.
 - If two screens show the same tray, the first answer counts, and the other taster is told that theirs didn't.
 - If the file holds another comparison than the one that served the tray, a cup's key saves nothing, and the screen keeps the tray and says that the file has changed. Any difference in the teas, limits, orders, codes or panel makes it another. With no panel, the same goes for a copy that lacks an earlier tray's answer, or that ended before this tray.
-- In a window of under 10 rows, a tray's question gives way to a warning.
+- In a window of under 10 rows, a tray's question gives way to a warning. In a taller one, a long warning may cut the question short.
 - The closing screen is the same for every finding.
 - A comparison may stop partway through a run of six.
 - Tasters aren't left alone with the computer, so there's no passphrase, and anyone can choose any name.

@@ -22,6 +22,8 @@ While the terminal's output is paused, as by flow control or Scroll Lock on a Li
 
 If the screen says that the file has changed, it has been prepared again or replaced by an older copy, and nothing was saved. Put the right file back and have the cup keyed again, or close the screen and open it on the new one.
 
+The screen needs 30 columns by 8 rows. A warning never hides a tray's number, its holder's name, or its codes and letters. Where both can't fit, the end of the warning is cut short, with "…". At 30 by 8, it has two rows under a panel's tray and three without a panel, which is enough for "May not be saved", and for all of "Not counted: the file has changed. Fetch the organizer." **A warning under a tray can be cut in a window of under 12 rows, or with a panel, of exactly 20,** where the drawn cups begin. Make the window taller to read the rest.
+
 | Option of `new` | Default | Meaning |
 |-|-|-|
 | `--trays` | 60 | The most trays to serve |
@@ -117,6 +119,7 @@ Each time a file is read, it's refused if a run is unbalanced, two cups share a 
 
 - That the screen shows the card's codes in order, that the letter shown with a code chooses that cup, and that no cup's label stands out.
 - That a key answers just when the tray's number and codes are shown whole, which takes 30 columns by 8 rows.
+- That no warning hides a tray's number, its holder's name, or a code or a letter, and in which windows a warning is cut short.
 - That the screen, with its warnings, shows nothing else of a comparison, and looks the same for every finding and every taster's score.
 - The list of names and its keys, the holder's name on a tray, and the wording of each refusal.
 - That the next tray does come up, and that it isn't answered by a key that's held, typed before the screen opened or during Ctrl-Z, or pressed while the program was frozen between trays.

@@ -20,6 +20,9 @@ const rows_for_question_and_warning = 10
 const roomy_columns = 48
 const roomy_rows = 20
 
+// What the drawn cups take of that, with the title, the instructions, the question and the gaps.
+const roomy_tray_rows = 15
+
 // The keys are letters, so that someone who types a cup's code doesn't choose another cup.
 table key_for(cup: Cup) -> Char {
   :left   => 'L'
@@ -126,12 +129,23 @@ fn page(booth: Booth, edit selected: Size, is_roomy: Bool, rows: Int) {
 
   ui.spacer()
   if not booth.warning.is_empty() {
-    ui.text(booth.warning, style: Style { color: :red, bold: true }, align: :center)
+    // Left to itself, the layout would take rows from the tray to fit a long warning.
+    kept = if booth.stage is :tasting(card) { rows_to_keep(card, is_roomy) } else { 0 }
+    ui.column(height: :at_most(rows - kept), () => {
+      ui.text(booth.warning, style: Style { color: :red, bold: true }, align: :center)
+    })
   }
 
   keys = if booth.can_go_back() { "Esc goes back, and Q closes" } else { "Q closes this screen" }
   ui.label(keys, style: faint, align: :center)
 }
+
+// The rows that a warning has to leave for this tray, and for the keys on the last row.
+fn rows_to_keep(card: Card, is_roomy: Bool) -> Size {
+  heading_rows(card) + (if is_roomy { roomy_tray_rows } else { Cup.all.size }) + 1
+}
+
+fn heading_rows(card: Card) -> Size { 1 + Int(card.holder is not none) }
 
 fn roll(booth: Booth, edit selected: Size, is_roomy: Bool) {
   names = booth.names else panic("only a panel's screen has a list")
@@ -156,7 +170,7 @@ fn thanks(message: Str) {
 fn tray(card: Card, is_roomy: Bool, has_question: Bool) {
   ui.column(gap: Int(is_roomy), () => {
     // The height is fixed so that a warning can't squeeze out the name.
-    ui.column(height: :fixed(1 + Int(card.holder is not none)), () => {
+    ui.column(height: :fixed(heading_rows(card)), () => {
       ui.label("Tray {card.number}", style: strong, align: :center)
       if card.holder is some(name) { ui.label("for {name}", style: strong, align: :center) }
     })
