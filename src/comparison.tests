@@ -105,7 +105,8 @@ test "a release that's refused says why" {
 type Taster = asha | ben | chen
 type Trays = Int where 1 <= it <= 12
 
-// The ticket's rules, at the settings where each answer doubles or halves the evidence.
+// A plain model of a panel's turns and of the stopping rule, at the settings where each answer
+// doubles or halves the evidence.
 type Model {
   trays: Int,
   share: Int?,

@@ -6,66 +6,15 @@ import server/scenarios {
   CommandResult, HostProcess, becomes_true, check_all_or_nothing, check_concurrent, main_host,
   power_loss, read_file, remove_file, run_command, set_disk_fault, start_command, wait, write_file,
 }
-
-fn on_a_machine(scene: fn()) { scenarios.run(main, autostart: false, scene) }
-
-// Returns the words of each tray's line on the printed sheet, such as 1 472 A 815 A 203 B.
-fn sheet_rows(file: Str) -> List<List<Text>> {
-  printed = run_command("sheet {file}")
-  expect printed.exit_code == 0
-  printed.stdout.lines()
-    .map(line => line.words().map(word => Text(word)))
-    .filter(words => words.size == 7 and words[0].to_int() is not none)
+import ./end_to_end/machine {
+  answer_tray, asha_if, expect_report, keys_for, numbers_on, on_a_machine, open_list, open_tray,
+  panel_if, press, run_new, saved_answers, saved_file, screen_of, sheet_rows, start_screen,
+  take_tray, taste_from_sheet, taste_trays, type_slowly, with_a_panel, with_comparison,
 }
+import ./screen_text { as_one_line, down, up }
 
-fn screen_of(app: HostProcess, columns: tui.Dimension = 80, rows: tui.Dimension = 24) -> Text {
-  var pane = tui.Pane.new(columns, rows, 0)
-  _ = pane.push(app.terminal_output().bytes)
-  pane.frame(0).text()
-}
-
-// Returns the tray's number and its codes, such as 1 472 815 203.
-fn numbers_on(app: HostProcess) -> Text {
-  screen_of(app).words().filter(word => word.to_int() is not none).join(" ")
-}
-
-// Types the keys, and waits for the screen to show the text.
-fn press(app: HostProcess, keys: Str, expected: Str) {
-  app.type_text(keys)
-  expect becomes_true(5s, () => screen_of(app).contains(expected))
-}
-
-fn open_screen(file: Str, expected: Str) -> HostProcess {
-  app = start_command("taste {file}", has_terminal: true)
-  press(app, "", expected)
-  app
-}
-
-// Tastes a tray for each mark, going by the printed sheet: rightly for a +, and wrongly for a -.
-// Returns each screen that was shown.
-fn taste_from_sheet(file: Str, marks: Str) -> List<Text> {
-  rows = sheet_rows(file)
-  app = open_screen(file, "Tray 1")
-  var screens = List<Text>()
-  for tray, mark in marks.bytes {
-    row = rows[tray]
-    press(app, "", "Tray {row[0]}")
-    screens.push(screen_of(app))
-    expect numbers_on(app) == "{row[0]} {row[1]} {row[3]} {row[5]}"
-
-    odd = if row[2] == row[4] { 2 } else if row[2] == row[6] { 1 } else { 0 }
-    press(app, ["l", "m", "r"][if mark == '+' { odd } else { (odd + 1) % 3 }], "Thank you")
-    screens.push(screen_of(app))
-  }
-
-  app.type_text("q")
-  expect app.wait_for_exit(5s) == 0
-  screens
-}
-
-fn expect_answers(file: Str, answers: Str) {
-  expect read_file(file) is some(saved) and saved.contains(`"answers":` + answers)
-}
+// This gives main, which is private, to the tests in other files.
+pub fn oddcup() -> u8 { main() }
 
 test "new fixes the settings, and each run on the sheet has all six orders" with scenarios {
   on_a_machine(() => {
@@ -76,7 +25,7 @@ test "new fixes the settings, and each run on the sheet has all six orders" with
       expect made.stdout.contains(part) and run_command("sheet t").stdout.contains(part)
     }
 
-    orders = sheet_rows("t").map(row => "{row[2]}{row[4]}{row[6]}")
+    orders = sheet_rows().map(row => row.order)
     expect orders.size == 14
     for start in [0, 6] {
       expect orders[start..start + 6].sorted() == ["AAB", "ABA", "ABB", "BAA", "BAB", "BBA"]
@@ -114,9 +63,8 @@ test "each setting moves the tray at which the tasting stops" with scenarios {
     ("--noticing 90", "-", "No difference was found."),  // 0.1 <= 10/95
     ("--trays 2", "++", "More tasting is needed."),
   )
-  on_a_machine(() => {
-    expect run_command("new t {settings}").exit_code == 0
-    expect taste_from_sheet("t", marks).last() is some(screen) and screen.contains("is over")
+  with_comparison(settings, () => {
+    expect taste_from_sheet(marks).last() is some(screen) and screen.contains("is over")
     expect run_command("report t").stdout.lines()[0] == headline
   })
 }
@@ -124,10 +72,10 @@ test "each setting moves the tray at which the tasting stops" with scenarios {
 test "each comparison gets its own trays, and keeps them" with scenarios {
   on_a_machine(() => {
     expect run_command("new t").exit_code == 0 and run_command("new u").exit_code == 0
-    rows = sheet_rows("t")
+    rows = sheet_rows()
     expect rows != sheet_rows("u")
     expect run_command("new t --trays 6").exit_code == 1
-    expect sheet_rows("t") == rows
+    expect sheet_rows() == rows
   })
 }
 
@@ -137,8 +85,8 @@ test "an old sheet gives away neither the orders nor the codes of a new one" wit
     for file in ["t", "u", "v", "w"] {
       expect run_command("new {file}").exit_code == 0
       rows = sheet_rows(file)
-      orders.add(rows.map(row => "{row[2]}{row[4]}{row[6]}"))
-      codes.add(rows.map(row => row[1]))
+      orders.add(rows.map(row => row.order))
+      codes.add(rows.map(row => row.codes[0]))
     }
 
     expect orders.size == 4 and codes.size == 4
@@ -178,37 +126,34 @@ test "a missing or damaged file is reported, and left alone" with scenarios {
 }
 
 test "the screens are the same whatever the teas, the answers and the finding" with scenarios {
-  on_a_machine(() => {
-    expect run_command("new t --trays 7 --tea-a Rack --tea-b Solar").exit_code == 0
-    fresh = read_file("t") else panic("it was just made")
+  with_comparison("--trays 7 --tea-a Rack --tea-b Solar", () => {
+    fresh = saved_file()
     write_file("u", fresh.replace("Rack", "Oven"))
 
     // These are the same codes, with two of the serving orders exchanged.
     write_file("v", fresh.replace(`"aab"`, "?").replace(`"bab"`, `"aab"`).replace("?", `"bab"`))
 
-    screens = taste_from_sheet("t", "+++++++")
+    screens = taste_from_sheet("+++++++")
     expect screens[13].contains("over")
-    expect taste_from_sheet("u", "-------") == screens
-    expect taste_from_sheet("v", "+-+-+-+") == screens
-    expect screen_of(open_screen("t", "over")) == screens[13]
+    expect taste_from_sheet("-------", "u") == screens
+    expect taste_from_sheet("+-+-+-+", "v") == screens
+
+    reopened = start_screen()
+    press(reopened, "", "over")
+    expect screen_of(reopened) == screens[13]
   })
 }
 
 test "an answer that was thanked for outlasts a power cut" with scenarios {
-  on_a_machine(() => {
-    expect run_command("new t").exit_code == 0
-    press(open_screen("t", "Tray 1"), "m", "Thank you")
+  with_comparison(() => {
+    press(open_tray(1), "m", "Thank you")
     power_loss()
-    press(open_screen("t", "Tray 2"), "r", "Tray 3")
-    expect_answers("t", `["middle","right"]`)
+    press(open_tray(2), "r", "Tray 3")
+    expect saved_answers() == ["middle", "right"]
   })
 }
 
-// How many of the answers that `taste_two_trays` keys are in the file, or none if it has others.
-fn saved_count() -> Int? {
-  saved = read_file("t") else panic("the file has gone")
-  ["[]", `["middle"]`, `["middle","right"]`].find_where(list => saved.contains(list))
-}
+const two_answers: List<Text> = ["middle", "right"]
 
 // Keys M while the screen shows tray 1 and R while it shows tray 2, again if need be. Returns how
 // many trays the screen has moved on from.
@@ -221,7 +166,7 @@ fn taste_two_trays(app: HostProcess) -> Int {
     for tray, key in ["m", "r"] {
       if screen.contains("Tray {tray + 1}") {
         // A warning has to allow for an answer that reached the file.
-        if screen.contains("Fetch the organizer") and saved_count() == tray + 1 {
+        if screen.contains("Fetch the organizer") and saved_answers() == two_answers[..tray + 1] {
           expect screen.contains("May not be saved")
         }
 
@@ -235,21 +180,20 @@ fn taste_two_trays(app: HostProcess) -> Int {
 }
 
 test "whatever fails during a tasting, no acknowledged answer is lost or changed" with scenarios {
-  on_a_machine(() => {
-    expect run_command("new t --trays 2").exit_code == 0
-    rows = sheet_rows("t")
-    acknowledged = simulate(() => taste_two_trays(start_command("taste t", has_terminal: true)))
+  with_comparison("--trays 2", () => {
+    rows = sheet_rows()
+    acknowledged = simulate(() => taste_two_trays(start_screen()))
     power_loss()
 
     // One more may have been saved, if the fault came before the taster was thanked.
-    count = saved_count()
-    expect count == acknowledged or count == acknowledged + 1
+    answers = saved_answers()
+    expect two_answers.starts_with(answers) and acknowledged <= answers.size <= acknowledged + 1
 
     // Nothing that the fault left behind keeps the tasting from being finished.
-    app = start_command("taste t", has_terminal: true)
+    app = start_screen()
     _ = taste_two_trays(app)
-    expect screen_of(app).contains("is over") and sheet_rows("t") == rows
-    expect_answers("t", `["middle","right"]`)
+    expect screen_of(app).contains("is over") and sheet_rows() == rows
+    expect saved_answers() == ["middle", "right"]
   })
 }
 
@@ -257,56 +201,50 @@ test "whatever fails during new, there's a whole comparison or none" with scenar
   on_a_machine(() => {
     made = simulate(() => run_command("new t --trays 2"))
     power_loss()
-    if made.exit_code != 0 and read_file("t") is none {
-      expect run_command("new t --trays 2").exit_code == 0
-    }
+    if made.exit_code != 0 and read_file("t") is none { run_new("--trays 2") }
 
-    expect sheet_rows("t").size == 2
+    expect sheet_rows().size == 2
   })
 }
 
 test "two screens can't both answer a tray" with scenarios {
-  on_a_machine(() => {
-    expect run_command("new t").exit_code == 0
-    screens = [open_screen("t", "Tray 1"), open_screen("t", "Tray 1")]
+  with_comparison(() => {
+    screens = [open_tray(1), open_tray(1)]
     for app in screens { app.type_text("l") }
     for app in screens { press(app, "", "Tray 2") }
     expect screens.count(app => screen_of(app).contains("wasn't counted")) == 1
-    expect_answers("t", `["left"]`)
+    expect saved_answers() == ["left"]
   })
 }
 
 test "with a full disk the tray stays, until its answer can be saved" with scenarios {
-  on_a_machine(() => {
-    expect run_command("new t").exit_code == 0
-    app = open_screen("t", "Tray 1")
+  with_comparison(() => {
+    app = open_tray(1)
     set_disk_fault(:full)
     press(app, "l", "May not be saved")
     expect screen_of(app).contains("Tray 1")
     set_disk_fault(:ok)
     press(app, "r", "Tray 2")
-    expect_answers("t", `["right"]`)
+    expect saved_answers() == ["right"]
   })
 }
 
 test "a second press during a slow save doesn't answer the next tray" with scenarios {
-  on_a_machine(() => {
-    expect run_command("new t").exit_code == 0
-    app = open_screen("t", "Tray 1")
+  with_comparison(() => {
+    app = open_tray(1)
     set_disk_fault(:slow(2s))
     app.type_text("l")
     wait(1500ms)
     app.type_text("l")
     wait(2m)
     set_disk_fault(:ok)
-    expect_answers("t", `["left"]`)
+    expect saved_answers() == ["left"]
   })
 }
 
 test "the screen doesn't quote a file that's damaged during the tasting" with scenarios {
-  on_a_machine(() => {
-    expect run_command("new t").exit_code == 0
-    app = open_screen("t", "Tray 1")
+  with_comparison(() => {
+    app = open_tray(1)
     write_file("t", `{"Solar":1}`)
     press(app, "l", "file is damaged")
     expect not app.terminal_output().contains("Solar") and read_file("t") == `{"Solar":1}`
@@ -314,9 +252,8 @@ test "the screen doesn't quote a file that's damaged during the tasting" with sc
 }
 
 test "Ctrl-C isn't a success, and nor is having no terminal" with scenarios {
-  on_a_machine(() => {
-    expect run_command("new t").exit_code == 0
-    app = open_screen("t", "Tray 1")
+  with_comparison(() => {
+    app = open_tray(1)
     app.type_text("\x03")
     expect app.wait_for_exit(5s) == 130
 
@@ -332,42 +269,38 @@ test "the report follows what was tasted from the sheet" with scenarios {
     ("+-+-+-+", "More tasting is needed."),
     ("+++", "More tasting is needed: this comparison is still open."),
   )
-  on_a_machine(() => {
-    expect run_command("new t --trays 7").exit_code == 0
-    _ = taste_from_sheet("t", marks)
+  with_comparison("--trays 7", () => {
+    _ = taste_from_sheet(marks)
     printed = run_command("report t")
     expect printed.exit_code == 0 and printed.stdout.lines()[0] == headline
   })
 }
 
 test "after SIGTERM the terminal is put back, and the tasting can carry on" with scenarios {
-  on_a_machine(() => {
-    expect run_command("new t").exit_code == 0
-    app = open_screen("t", "Tray 1")
+  with_comparison(() => {
+    app = open_tray(1)
     press(app, "l", "Tray 2")
     app.signal(:term)
     expect app.wait_for_exit(10s) == 143 and not screen_of(app).contains("Tray")
-    _ = open_screen("t", "Tray 2")
+    _ = open_tray(2)
   })
 }
 
 // As when the README's commands are pasted together, and the r of "report" is waiting to be read.
 test "what was typed before the screen opened doesn't answer the first tray" with scenarios {
-  on_a_machine(() => {
-    expect run_command("new t").exit_code == 0
-    app = start_command("taste t", has_terminal: true)
+  with_comparison(() => {
+    app = start_screen()
     press(app, "./oddcup report t\n", "Tray ")
-    expect_answers("t", "[]")
+    expect saved_answers().is_empty()
     press(app, "m", "Tray 2")
-    expect_answers("t", `["middle"]`)
+    expect saved_answers() == ["middle"]
   })
 }
 
 test "a key that's pressed during a freeze doesn't answer an unseen tray" with scenarios {
   delay = each(50ms, 450ms, 950ms)
-  on_a_machine(() => {
-    expect run_command("new t").exit_code == 0
-    app = open_screen("t", "Tray 1")
+  with_comparison(() => {
+    app = open_tray(1)
     app.type_text("l")
     wait(delay)
     expect screen_of(app).contains("Thank you")
@@ -375,63 +308,61 @@ test "a key that's pressed during a freeze doesn't answer an unseen tray" with s
     wait(2s)
     press(app, "l", "Tray 2")
     wait(5s)
-    expect_answers("t", `["left"]`)
+    expect saved_answers() == ["left"]
   })
 }
 
 test "a key doesn't answer a tray whose codes don't fit in the window" with scenarios {
-  on_a_machine(() => {
-    expect run_command("new t").exit_code == 0
-    app = open_screen("t", "Tray 1")
+  with_comparison(() => {
+    app = open_tray(1)
     app.resize(80, 3)
     wait(2s)
     app.type_text("r")
     wait(2s)
-    expect_answers("t", "[]")
+    expect saved_answers().is_empty()
 
     app.resize(80, 24)
     press(app, "", "Tray 1")
     press(app, "m", "Tray 2")
-    expect_answers("t", `["middle"]`)
+    expect saved_answers() == ["middle"]
   })
 }
 
 // As when fg is pasted with another command, and the l of "old" is waiting to be read. A simulated
 // program resumes at once after Ctrl-Z, so the text is typed just after that.
 test "what was typed while the screen was suspended doesn't answer its tray" with scenarios {
-  on_a_machine(() => {
-    expect run_command("new t").exit_code == 0
-    app = open_screen("t", "Tray 1")
+  with_comparison(() => {
+    app = open_tray(1)
     app.type_text("\x1a")
     wait(50ms)
     app.type_text("cat old.txt\n")
     wait(3s)
-    expect_answers("t", "[]")
+    expect saved_answers().is_empty()
     press(app, "", "Tray 1")
     press(app, "m", "Tray 2")
-    expect_answers("t", `["middle"]`)
+    expect saved_answers() == ["middle"]
   })
 }
 
 test "whenever it's suspended, the screen comes back to the same tray, unanswered" with scenarios {
   is_later_tray = each(false, true)
   (moment, time_away) = (each(100ms, 900ms, 2s), each(0s, 5s))
-  on_a_machine(() => {
-    expect run_command("new t").exit_code == 0
-    app = open_screen("t", "A tray is coming up")
+  with_comparison(() => {
+    app = start_screen()
+    press(app, "", "A tray is coming up")
     if is_later_tray {
       press(app, "", "Tray 1")
       app.type_text("m")
     }
 
-    saved = if is_later_tray { `["middle"]` } else { "[]" }
+    answers: List<Text> = if is_later_tray { ["middle"] } else { [] }
     wait(moment)
     app.type_text("\x1a")
     wait(10ms)
     main_host().pause(time_away)
     app.type_text("lmr")
     wait(time_away + 500ms)
-    expect_answers("t", saved)
+    expect saved_answers() == answers
 
     // Nobody is thanked for a tray that went unanswered.
     if moment > 1s { expect not screen_of(app).contains("Thank you") }
@@ -441,9 +372,8 @@ test "whenever it's suspended, the screen comes back to the same tray, unanswere
 }
 
 test "a screen that's stuck in a save doesn't hang another" with scenarios {
-  on_a_machine(() => {
-    expect run_command("new t").exit_code == 0
-    (stuck, other) = (open_screen("t", "Tray 1"), open_screen("t", "Tray 1"))
+  with_comparison(() => {
+    (stuck, other) = (open_tray(1), open_tray(1))
     set_disk_fault(:slow(10m))
     stuck.type_text("l")
     wait(1s)
@@ -456,25 +386,24 @@ test "a screen that's stuck in a save doesn't hang another" with scenarios {
     expect other.wait_for_exit(5s) == 0
 
     wait(10m)
-    expect_answers("t", `["left"]`)
+    expect saved_answers() == ["left"]
   })
 }
 
 // The new file is in place when the second sync, that of its folder, fails.
 test "the screen doesn't deny saving an answer that's in the file" with scenarios {
-  on_a_machine(() => {
-    expect run_command("new t").exit_code == 0
-    app = open_screen("t", "Tray 1")
+  with_comparison(() => {
+    app = open_tray(1)
     set_disk_fault(:error_after(1))
     press(app, "l", "Fetch the organizer")
-    expect_answers("t", `["left"]`)
+    expect saved_answers() == ["left"]
     expect screen_of(app).contains("May not be saved")
 
     // Keying it again makes sure of it, and it still counts once.
     set_disk_fault(:ok)
     press(app, "l", "Tray 2")
     power_loss()
-    expect_answers("t", `["left"]`)
+    expect saved_answers() == ["left"]
   })
 }
 
@@ -521,8 +450,7 @@ test "a release that's refused exits with 1, and changes nothing" with scenarios
     ("--panel Asha,Ben", `""`, "nobody on the panel has that name"),
     ("--panel Asha,Ben", "ASHA", "that taster holds no tray"),
   )
-  on_a_machine(() => {
-    expect run_command("new t {settings}").exit_code == 0
+  with_comparison(settings, () => {
     before = read_file("t")
     expect run_command("release t {name}")
       == CommandResult { exit_code: 1, stderr: "oddcup: {reason}\n" }
@@ -530,66 +458,11 @@ test "a release that's refused exits with 1, and changes nothing" with scenarios
   })
 }
 
-// A right answer doubles the evidence and a wrong one halves it. The limits are 18 and 2/19.
-fn with_a_panel(settings: Str = "--trays 12", scene: fn()) {
-  on_a_machine(() => {
-    expect run_command("new t --panel Asha,Ben,Chen --noticing 50 {settings}").exit_code == 0
-    scene()
-  })
-}
-
-// Returns a screen whose list has been up long enough for Enter to choose a name.
-fn open_list() -> HostProcess {
-  app = open_screen("t", "Who is tasting?")
-  wait(1s)
-  app
-}
-
-fn keys_for(name: Str) -> Text {
-  place = ["Asha", "Ben", "Chen"].find(name) else panic("that name isn't on the panel")
-  "\x1b[A".repeat(2) + "\x1b[B".repeat(place) + "\r"
-}
-
-// Chooses the name, and expects that tray to come up with it, and with the sheet's codes.
-fn take_tray(app: HostProcess, name: Str, number: Int) {
-  press(app, keys_for(name), "for {name}")
-  row = sheet_rows("t")[number - 1]
-  expect numbers_on(app) == "{number} {row[1]} {row[3]} {row[5]}"
-}
-
-fn screen_with(name: Str, number: Int) -> HostProcess {
-  app = open_list()
-  take_tray(app, name, number)
-  app
-}
-
-// Answers the tray that's up, going by the printed sheet, and returns the screen that follows.
-fn answer_tray(app: HostProcess, number: Int, mark: u8) -> Text {
-  row = sheet_rows("t")[number - 1]
-  odd = if row[2] == row[4] { 2 } else if row[2] == row[6] { 1 } else { 0 }
-  press(app, ["l", "m", "r"][if mark == '+' { odd } else { (odd + 1) % 3 }], "Thank you")
-  expect screen_of(app).contains("Who is tasting?")
-  screen_of(app)
-}
-
-fn taste_trays(app: HostProcess, name: Str, first: Int, marks: Str) {
-  for count, mark in marks.bytes {
-    take_tray(app, name, first + count)
-    _ = answer_tray(app, first + count, mark)
-  }
-}
-
-fn expect_report(parts: [Str]) {
-  printed = run_command("report t")
-  expect printed.exit_code == 0
-  for part in parts { expect printed.stdout.contains(part) }
-}
-
 test "a panel gets trays in the order they ask, and the first of two screens counts"
     with scenarios {
   with_a_panel(() => {
-    (_ben, asha, _chen) = (screen_with("Ben", 1), screen_with("Asha", 2), screen_with("Chen", 3))
-    fourth = screen_with("Asha", 2)
+    (_ben, asha, _chen) = (open_tray(1, "Ben"), open_tray(2, "Asha"), open_tray(3, "Chen"))
+    fourth = open_tray(2, "Asha")
     press(asha, "l", "Thank you")
     saved = read_file("t")
     press(fourth, "r", "wasn't counted")
@@ -599,11 +472,11 @@ test "a panel gets trays in the order they ask, and the first of two screens cou
 
 test "quick answers wait for a slow taster's tray" with scenarios {
   with_a_panel(() => {
-    asha = screen_with("Asha", 1)
+    asha = open_tray(1, "Asha")
     taste_trays(open_list(), "Ben", 2, "+++++")
     expect_report(["still open", "Ben has answered 5", "waiting for tray 1, which Asha holds"])
 
-    chen = screen_with("Chen", 7)
+    chen = open_tray(7, "Chen")
     _ = answer_tray(asha, 1, '-')
     expect_report(["still open"])
     _ = answer_tray(chen, 7, '+')
@@ -614,9 +487,9 @@ test "quick answers wait for a slow taster's tray" with scenarios {
 
 test "a slow answer can end the comparison before trays that are answered or held" with scenarios {
   with_a_panel(() => {
-    asha = screen_with("Asha", 1)
+    asha = open_tray(1, "Asha")
     taste_trays(open_list(), "Ben", 2, "---++")
-    chen = screen_with("Chen", 7)
+    chen = open_tray(7, "Chen")
     _ = answer_tray(asha, 1, '-')
     expect_report(["No difference was found.", "Right answers: 0 of 4"])
     expect_report(["Asha: 0 of 1\nBen: 0 of 3\nChen: 0 of 0\n"])
@@ -636,14 +509,14 @@ test "a slow answer can end the comparison before trays that are answered or hel
 
 test "a released tray goes to the next taster, and not back to the last" with scenarios {
   with_a_panel(() => {
-    (asha, _ben) = (screen_with("Asha", 1), screen_with("Ben", 2))
+    (asha, _ben) = (open_tray(1, "Asha"), open_tray(2, "Ben"))
     expect run_command("release t asha") == CommandResult {
       stdout: "Tray 1 is free. Pour it afresh, with the same codes and serving order.\n",
     }
 
     expect run_command("release t asha").exit_code == 1
 
-    _chen = screen_with("Chen", 1)
+    _chen = open_tray(1, "Chen")
     press(asha, "m", "wasn't counted")
     take_tray(asha, "Asha", 3)
     expect_report(["Trays answered: 0."])
@@ -652,8 +525,8 @@ test "a released tray goes to the next taster, and not back to the last" with sc
 
 test "a tray stays held when its screen is killed, or left by Esc" with scenarios {
   with_a_panel(() => {
-    screen_with("Asha", 1).signal(:kill)
-    app = screen_with("Ben", 2)
+    open_tray(1, "Asha").signal(:kill)
+    app = open_tray(2, "Ben")
     press(app, "\x1b", "Who is tasting?")
     app.type_text("l")
     wait(2s)
@@ -665,18 +538,18 @@ test "a tray stays held when its screen is killed, or left by Esc" with scenario
 
 test "a taster stops at their share, of which a released tray uses none" with scenarios {
   with_a_panel("--trays 12 --each 4", () => {
-    _left = screen_with("Asha", 1)
+    _left = open_tray(1, "Asha")
     expect run_command("release t Asha").exit_code == 0
     asha = open_list()
     taste_trays(asha, "Asha", 1, "+-+-")
     press(asha, keys_for("Asha"), "had your share")
-    _ = screen_with("Ben", 5)
+    _ = open_tray(5, "Ben")
   })
 }
 
 test "a panel can run out of trays" with scenarios {
   with_a_panel("--trays 2", () => {
-    (asha, ben) = (screen_with("Asha", 1), screen_with("Ben", 2))
+    (asha, ben) = (open_tray(1, "Asha"), open_tray(2, "Ben"))
     press(open_list(), keys_for("Chen"), "No tray is free")
     _ = (answer_tray(ben, 2, '+'), answer_tray(asha, 1, '+'))
     expect_report(["More tasting is needed.\n", "Right answers: 2 of 2", "Evidence: 4.000"])
@@ -691,7 +564,7 @@ test "a half-finished file from before panels carries on, with no names" with sc
     write_file("t", old_file)
     expect run_command("release t Asha").exit_code == 1 and read_file("t") == old_file
 
-    app = open_screen("t", "Tray 2")
+    app = open_tray(2)
     press(app, "m", "This tasting is over")
     expect not app.terminal_output().contains("Who")
     expect read_file("t") == old_file.replace(`"right"`, `"right","middle"`) + "\n"
@@ -700,7 +573,7 @@ test "a half-finished file from before panels carries on, with no names" with sc
 
 // Returns all that tasters and the organizer see while Asha and Ben answer three trays.
 fn seen_by_panel(marks: Str) -> List<Text> {
-  (asha, ben) = (screen_with("Asha", 1), screen_with("Ben", 2))
+  (asha, ben) = (open_tray(1, "Asha"), open_tray(2, "Ben"))
   var seen: List<Text> = [screen_of(asha), screen_of(ben), answer_tray(ben, 2, marks[1])]
   seen.push(run_command("report t").stdout)
   seen.push(run_command("report t --csv").stdout)
@@ -715,7 +588,7 @@ fn seen_by_panel(marks: Str) -> List<Text> {
 
 test "a panel's screens and open reports are the same whatever the answers" with scenarios {
   with_a_panel(() => {
-    fresh = read_file("t") else panic("it was just made")
+    fresh = saved_file()
     seen = seen_by_panel("+++")
     for marks in ["---", "+-+", "-+-"] {
       write_file("t", fresh)
@@ -735,14 +608,14 @@ test "screens that ask at the same moment get different trays, and all count" wi
 
     for (app, _) in screens { app.type_text("l") }
     for (app, _) in screens { press(app, "", "Thank you") }
-    expect_answers("t", `["left","left","left"]`)
+    expect saved_answers() == ["left", "left", "left"]
   })
 }
 
 test "whatever fails, a tray that came up stays held, and a thanked answer is kept" with scenarios {
   with_a_panel("--trays 2", () => {
     (was_served, was_thanked) = simulate(() => {
-      app = start_command("taste t", has_terminal: true)
+      app = start_screen()
       var served = false, thanked = false
       for _ in 0..6 {
         wait(600ms)
@@ -761,7 +634,7 @@ test "whatever fails, a tray that came up stays held, and a thanked answer is ke
 
     power_loss()
 
-    saved = read_file("t") else panic("the file has gone")
+    saved = saved_file()
     is_answered = saved.contains(`[{"answered":["Asha","middle"]},"free"]`)
     is_held = saved.contains(`[{"held":"Asha"},"free"]`)
     expect is_answered or not was_thanked
@@ -772,14 +645,14 @@ test "whatever fails, a tray that came up stays held, and a thanked answer is ke
     }
 
     // Nothing that the fault left behind keeps her from carrying on.
-    _ = screen_with("Asha", 1 + Int(is_answered))
+    _ = open_tray(1 + Int(is_answered), "Asha")
   })
 }
 
 test "a release is saved whole or not at all, and two can't free one tray" with scenarios {
   is_interrupted = each(false, true)
   with_a_panel("--trays 2", () => {
-    app = screen_with("Asha", 1)
+    app = open_tray(1, "Asha")
     app.type_text("q")
     expect app.wait_for_exit(5s) == 0
     if is_interrupted {
@@ -810,7 +683,7 @@ test "a tray that can't be saved as held doesn't come up" with scenarios {
 test "a command that was pasted before the list opened takes no tray" with scenarios {
   with_a_panel(() => {
     fresh = read_file("t")
-    app = start_command("taste t", has_terminal: true)
+    app = start_screen()
     press(app, "./oddcup report t\n", "Who is tasting?")
     wait(2s)
     expect read_file("t") == fresh
@@ -850,7 +723,7 @@ test "the CSV has a row for each answer up to either limit" with scenarios {
         + List.filled_by(33, at => "{101 + at}").join(",")
         + `]}},"answers":[]}`,
     )
-    _ = taste_from_sheet("t", marks)
+    _ = taste_from_sheet(marks)
     lines = csv_lines()
     expect lines[0] == first_row
     expect lines[1..].map(line => line.cut_last(',').1 else "").join(" ") == later_evidence
@@ -859,9 +732,9 @@ test "the CSV has a row for each answer up to either limit" with scenarios {
 
 test "the CSV gives unweighed answers no evidence, and a held tray no row" with scenarios {
   with_a_panel(() => {
-    asha = screen_with("Asha", 1)
+    asha = open_tray(1, "Asha")
     taste_trays(open_list(), "Ben", 2, "---++")
-    _chen = screen_with("Chen", 7)
+    _chen = open_tray(7, "Chen")
     _ = answer_tray(asha, 1, '-')
     expect_ends(csv_lines(), [
       ("1,Asha,", ",wrong,0.500"),
@@ -875,9 +748,8 @@ test "the CSV gives unweighed answers no evidence, and a held tray no row" with 
 }
 
 test "the CSV is in tray order, whichever answer came first" with scenarios {
-  on_a_machine(() => {
-    expect run_command("new t --panel Asha,Ben --trays 2 --noticing 50").exit_code == 0
-    (asha, ben) = (screen_with("Asha", 1), screen_with("Ben", 2))
+  with_comparison("--panel Asha,Ben --trays 2 --noticing 50", () => {
+    (asha, ben) = (open_tray(1, "Asha"), open_tray(2, "Ben"))
     _ = answer_tray(ben, 2, '+')
     expect_ends(csv_lines(), [("2,Ben,", ",,,")])
     _ = answer_tray(asha, 1, '-')
@@ -889,7 +761,7 @@ test "the CSV names the odd tea, in quotes only where it needs them" with scenar
   on_a_machine(() => {
     made = run_command(`new t --trays 6 --noticing 50 --tea-a 'Rack, "slow"' --tea-b Séché`)
     expect made.exit_code == 0
-    _ = taste_from_sheet("t", "+-+-+-")
+    _ = taste_from_sheet("+-+-+-")
     lines = csv_lines()
     expect lines.size == 6 and lines[5].ends_with(",wrong,1.000")
     for order in ["ABB", "BAB", "BBA", "BAA", "ABA", "AAB"] {
@@ -917,21 +789,13 @@ test "only report takes --csv" with scenarios {
   })
 }
 
-fn type_slowly(app: HostProcess, keys: Str, gap: Duration) {
-  for place, key in keys.char_list() {
-    if place > 0 { wait(gap) }
-    app.type_text("{key}")
-  }
-}
-
 test "typing middle answers one tray, and the next comes up a second after it" with scenarios {
   gap = each(350ms, 800ms)
-  on_a_machine(() => {
-    expect run_command("new t").exit_code == 0
-    app = open_screen("t", "Tray 1")
+  with_comparison(() => {
+    app = open_tray(1)
     type_slowly(app, "middle", gap)
     wait(950ms)
-    expect_answers("t", `["middle"]`)
+    expect saved_answers() == ["middle"]
     expect not screen_of(app).contains("Tray")
     wait(200ms)
     expect screen_of(app).contains("Tray 2")
@@ -940,13 +804,13 @@ test "typing middle answers one tray, and the next comes up a second after it" w
 
 test "Enter after a cup's key takes no tray, until Up or Down or a second's break" with scenarios {
   with_a_panel(() => {
-    app = screen_with("Asha", 1)
+    app = open_tray(1, "Asha")
     type_slowly(app, "l\r", 300ms)
     wait(100ms)
     expect screen_of(app).contains("Who is tasting?")
     expect_report(["Asha has answered 1 tray.\n"])
 
-    press(app, "\x1b[B\r", "for Ben")
+    press(app, "{down}\r", "for Ben")
     expect screen_of(app).contains("Tray 2")
     app.type_text("m")
     wait(2s)
@@ -959,7 +823,7 @@ test "Enter that's typed before the list opens, or held from then, takes no tray
   presses = each(1, 100)
   with_a_panel(() => {
     fresh = read_file("t")
-    app = start_command("taste t", has_terminal: true)
+    app = start_screen()
     type_slowly(app, "\r".repeat(presses), 30ms)
     wait(2s)
     expect screen_of(app).contains("Who is tasting?") and read_file("t") == fresh
@@ -971,7 +835,7 @@ test "Enter that's typed before the list opens, or held from then, takes no tray
 test "with a panel, typing middle and Enter saves one answer, and holds no tray" with scenarios {
   gap = each(350ms, 800ms)
   with_a_panel("--trays 2", () => {
-    type_slowly(screen_with("Asha", 1), "middle\r", gap)
+    type_slowly(open_tray(1, "Asha"), "middle\r", gap)
     wait(3s)
     expect read_file("t")?.contains(`[{"answered":["Asha","middle"]},"free"]`) == true
   })
@@ -990,38 +854,35 @@ fn expect_changed_file(app: HostProcess) {
 
 test "a key isn't counted if the file has been prepared again" with scenarios {
   (had_panel, has_panel) = (each(false, true), each(false, true))
-  on_a_machine(() => {
-    panel = "--panel Asha,Ben"
-    expect run_command("new t {if had_panel { panel } else { "" }}").exit_code == 0
-    app = if had_panel { screen_with("Asha", 1) } else { open_screen("t", "Tray 1") }
+  with_comparison(panel_if(had_panel), () => {
+    app = open_tray(1, asha_if(had_panel))
     remove_file("t")
-    expect run_command("new t {if has_panel { panel } else { "" }}").exit_code == 0
+    run_new(panel_if(has_panel))
     for _ in 0..2 { expect_changed_file(app) }
   })
 }
 
 test "a key isn't counted in an older backup, but is once the true file is back" with scenarios {
-  on_a_machine(() => {
-    expect run_command("new t").exit_code == 0
-    backup = read_file("t") else panic("it was just made")
-    app = open_screen("t", "Tray 1")
+  with_comparison(() => {
+    backup = saved_file()
+    app = open_tray(1)
     press(app, "l", "Tray 2")
-    true_file = read_file("t") else panic("it was just saved")
+    true_file = saved_file()
     write_file("t", backup)
     expect_changed_file(app)
 
     write_file("t", true_file)
     press(app, "m", "Tray 3")
-    expect_answers("t", `["left","middle"]`)
+    expect saved_answers() == ["left", "middle"]
     expect not screen_of(app).contains("counted")
   })
 }
 
 test "from the list, a panel's screen goes on with a file that was prepared again" with scenarios {
   with_a_panel(() => {
-    app = screen_with("Asha", 1)
+    app = open_tray(1, "Asha")
     remove_file("t")
-    expect run_command("new t --panel Asha,Ben,Chen").exit_code == 0
+    run_new("--panel Asha,Ben,Chen")
     expect_changed_file(app)
     press(app, "\x1b", "Who is tasting?")
     taste_trays(app, "Asha", 1, "+")
@@ -1061,7 +922,7 @@ test "whatever the file has become, what the screen says of a key is true" with 
   (swap, answered) = (each(Swap.all), each(0..=4))
   on_a_machine(() => {
     write_file("t", four_trays(2, had_panel))
-    app = if had_panel { screen_with("Asha", 3) } else { open_screen("t", "Tray 3") }
+    app = open_tray(3, asha_if(had_panel))
     write_file("t", four_trays(answered, has_panel).replace(swap.from, swap.to))
     if swap is not :nothing or has_panel != had_panel or (answered < 2 and not has_panel) {
       expect_changed_file(app)
@@ -1097,10 +958,10 @@ fn get_stuck(app: HostProcess, time: Duration) {
 
 test "after 60 keys, a screen that waits for a stuck one closes within 4 seconds" with scenarios {
   (has_panel, (closer, exit_code)) = (each(false, true), each(("q", 0), ("\x03", 130)))
-  on_a_machine(() => {
-    expect run_command(if has_panel { "new t --panel Asha,Ben" } else { "new t" }).exit_code == 0
-    stuck = if has_panel { screen_with("Asha", 1) } else { open_screen("t", "Tray 1") }
-    other = open_screen("t", "Q closes")
+  with_comparison(panel_if(has_panel), () => {
+    stuck = open_tray(1, asha_if(has_panel))
+    other = start_screen()
+    press(other, "", "Q closes")
     wait(2s)
     get_stuck(stuck, 30s)
     type_slowly(other, (if has_panel { "\r" } else { "m" }).repeat(60), 33ms)
@@ -1108,14 +969,14 @@ test "after 60 keys, a screen that waits for a stuck one closes within 4 seconds
     expect other.wait_for_exit(4s) == exit_code
 
     wait(1m)
-    expect_answers("t", `["left"]`)
+    expect saved_answers() == ["left"]
     expect read_file("t")?.contains("held") == false
   })
 }
 
 // Types 20 keys, in under 2 seconds.
 fn type_flurry(app: HostProcess, edit rng: random.Rng) {
-  keys = ["l", "M", "r", "\r", "\r", "\x1b[A", "\x1b[B", "\x1b", "x"]
+  keys = ["l", "M", "r", "\r", "\r", up, down, "\x1b", "x"]
   for _ in 0..20 {
     app.type_text(keys[rng.below(keys.size)])
     wait(Duration.from_ms(rng.below(100)))
@@ -1133,8 +994,8 @@ test "no key that's pressed while a screen waits to save is saved, or keeps it f
   var rng =
     random.new(u64(stuck_for.ms() + closing_keys.size + 4 * Int(has_tray) + 8 * Int(is_retry)))
   with_a_panel("--trays 3", () => {
-    (asha, ben) = (screen_with("Asha", 1), open_list())
-    if has_tray { take_tray(ben, "Ben", 2) } else { ben.type_text("\x1b[B") }
+    (asha, ben) = (open_tray(1, "Asha"), open_list())
+    if has_tray { take_tray(ben, "Ben", 2) } else { ben.type_text(down) }
     first_key = if has_tray { "m" } else { "\r" }
     get_stuck(asha, if is_retry { stuck_for + 4s } else { stuck_for })
     type_slowly(ben, first_key.repeat(1 + Int(is_retry)), 4s)
@@ -1182,8 +1043,8 @@ PausableOutput is Stdout {
 }
 
 fn with_flow_control(settings: Str, scene: fn()) {
-  scenarios.run(() => with Stdout = PausableOutput {} { main() }, autostart: false, () => {
-    expect run_command("new t {settings}").exit_code == 0
+  scenarios.run(() => with Stdout = PausableOutput {} { oddcup() }, autostart: false, () => {
+    run_new(settings)
     scene()
   })
 }
@@ -1192,7 +1053,7 @@ test "a second key while output is paused doesn't answer the next tray"
     with scenarios, Flow = FlowControl {} {
   gap = each(200ms, 2s, 5s)
   with_flow_control("", () => {
-    app = open_screen("t", "Tray 1")
+    app = open_tray(1)
     Flow.set_paused(true)
     type_slowly(app, "ll", gap)
     wait(10s - gap)
@@ -1200,9 +1061,9 @@ test "a second key while output is paused doesn't answer the next tray"
 
     Flow.set_paused(false)
     press(app, "", "Tray 2")
-    expect_answers("t", `["left"]`)
+    expect saved_answers() == ["left"]
     press(app, "m", "Thank you")
-    expect_answers("t", `["left","middle"]`)
+    expect saved_answers() == ["left", "middle"]
   })
 }
 
@@ -1220,14 +1081,14 @@ test "Enter and a cup's key while output is paused take a tray, and don't answer
     press(app, "", "for Asha")
     wait(2s)
     expect screen_of(app).contains("Tray 1")
-    expect_answers("t", "[]")
+    expect saved_answers().is_empty()
   })
 }
 
 test "a key doesn't answer the next tray if output was paused after the thanks"
     with scenarios, Flow = FlowControl {} {
   with_flow_control("", () => {
-    app = open_screen("t", "Tray 1")
+    app = open_tray(1)
     press(app, "l", "Thank you")
     Flow.set_paused(true)
     wait(2s)
@@ -1236,9 +1097,9 @@ test "a key doesn't answer the next tray if output was paused after the thanks"
 
     Flow.set_paused(false)
     press(app, "", "Tray 2")
-    expect_answers("t", `["left"]`)
+    expect saved_answers() == ["left"]
     press(app, "m", "Thank you")
-    expect_answers("t", `["left","middle"]`)
+    expect saved_answers() == ["left", "middle"]
   })
 }
 
@@ -1248,7 +1109,7 @@ fn fumble(app: HostProcess, edit rng: random.Rng) -> Set<(Int, Text)> {
   for _ in 0..40 {
     match rng.below(8) {
       0 | 1 => Flow.set_paused(not Flow.is_paused())
-      2 | 3 => app.type_text("\x1b[A\r")
+      2 | 3 => app.type_text("{up}\r")
       4 => app.type_text(["\x1b", "\x0c", "x"][rng.below(3)])
       else => {
         cup = Cup.all[rng.below(3)].name
@@ -1267,8 +1128,9 @@ test "however output is paused, each answer was keyed while its tray was on the 
     with scenarios, Flow = FlowControl {} {
   has_panel = each(false, true)
   var rng = random.new(u64(each(0..20)))
-  with_flow_control("--noticing 1 {if has_panel { "--panel Asha,Ben" } else { "" }}", () => {
-    app = open_screen("t", "Q closes")
+  with_flow_control("--noticing 1 {panel_if(has_panel)}", () => {
+    app = start_screen()
+    press(app, "", "Q closes")
     keyed = fumble(app, edit rng)
     Flow.set_paused(false)
     wait(3s)
@@ -1276,23 +1138,17 @@ test "however output is paused, each answer was keyed while its tray was on the 
     for tray, cup in answers { expect keyed.has((tray + 1, cup)) }
 
     // The tasting carries on from there.
-    press(app, "\x1b[A\r", "Tray {answers.size + 1}")
+    press(app, "{up}\r", "Tray {answers.size + 1}")
     press(app, "m", "Thank you")
     expect saved_answers() == answers + ["middle"]
   })
 }
 
-fn saved_answers() -> List<Text> {
-  saved = read_file("t") else panic("the file has gone")
-  (_, some(rest)) = saved.cut_text(`"answers":[`) else panic("every file has a list of answers")
-  rest.cut(']').0.split(',').filter(cup => not cup.is_empty()).map(cup => cup.replace(`"`, ""))
-}
-
 test "a key that's held through a pause and beyond it answers no more trays, and takes none"
     with scenarios, Flow = FlowControl {} {
   (has_panel, pause_from, held_from) = (each(false, true), each(0ms, 300ms), each(300ms, 2s))
-  with_flow_control(if has_panel { "--panel Asha,Ben" } else { "" }, () => {
-    app = if has_panel { screen_with("Asha", 1) } else { open_screen("t", "Tray 1") }
+  with_flow_control(panel_if(has_panel), () => {
+    app = open_tray(1, asha_if(has_panel))
     app.type_text("l")
     wait(pause_from)
     Flow.set_paused(true)
@@ -1308,46 +1164,29 @@ test "a key that's held through a pause and beyond it answers no more trays, and
   })
 }
 
-// Runs `new t` with a panel of that taster and Ben, or with none. Returns a screen with tray 1 up,
-// and the lines that show that tray in a small window.
-fn first_tray(taster: Str?, settings: Str = "") -> (HostProcess, List<Text>) {
-  panel = if taster is some(name) { "--panel {name},Ben" } else { "" }
-  expect run_command("new t {panel} {settings}").exit_code == 0
-  app = start_command("taste t", has_terminal: true)
-  var lines: List<Text> = ["Tray 1"]
-  if taster is some(name) {
-    press(app, "", "Who is tasting?")
-    app.type_text("\x1b[A\r")
-    lines.push("for {name}")
-  }
-
-  press(app, "", "Tray 1")
-  row = sheet_rows("t")[0]
-  (app, lines + ["L: cup {row[1]}", "M: cup {row[3]}", "R: cup {row[5]}"])
+// Tray 1, as a small window shows it.
+fn small_tray(taster: Str?) -> Text {
+  codes = sheet_rows()[0].codes
+  holder = if taster is some(name) { " for {name}" } else { "" }
+  "Tray 1{holder} L: cup {codes[0]} M: cup {codes[1]} R: cup {codes[2]}"
 }
 
-// Makes the window 8 rows high, and types the keys. Expects the tray's lines, and then the warning.
-fn expect_in_8_rows(
-  app: HostProcess,
-  columns: tui.Dimension,
-  keys: Str,
-  tray: [Text],
-  warning: Str,
-) {
+// Makes the window 8 rows high, and types the keys. Expects all of tray 1, and then the warning.
+fn expect_in_8_rows(app: HostProcess, columns: tui.Dimension, keys: Str, tray: Str, warning: Str) {
   app.resize(columns, 8)
   wait(1s)
   app.type_text(keys)
   wait(1s)
-  shown = screen_of(app, columns, 8).words().list().join(" ")
-  expect shown.starts_with("{tray.join(" ")} {warning}")
+  shown = as_one_line(screen_of(app, columns, 8))
+  expect shown.starts_with("{tray} {warning}")
 }
 
 test "in the smallest windows a damaged file hides no cup, and one can be keyed again"
     with scenarios {
   columns = each(30, 31, 32, 33)
-  on_a_machine(() => {
-    (app, tray) = first_tray("Asha")
-    true_file = read_file("t") else panic("it was just saved")
+  with_comparison("--panel Asha,Ben", () => {
+    (app, tray) = (open_tray(1, "Asha"), small_tray("Asha"))
+    true_file = saved_file()
     write_file("t", "\{")
     expect_in_8_rows(app, columns, "l", tray, "May not be saved")
     expect read_file("t") == "\{"
@@ -1355,24 +1194,21 @@ test "in the smallest windows a damaged file hides no cup, and one can be keyed 
     write_file("t", true_file)
     press(app, "r", "Thank you.")
     expect screen_of(app, columns, 8).contains("Who is tasting?")
-    expect_answers("t", `["right"]`)
+    expect saved_answers() == ["right"]
     expect_report(["Asha has answered 1 tray."])
   })
 }
 
 test "a window that shrinks cuts the warning and not the tray, until it grows again"
     with scenarios {
-  on_a_machine(() => {
-    (app, tray) = first_tray("Asha")
+  with_comparison("--panel Asha,Ben", () => {
+    (app, tray) = (open_tray(1, "Asha"), small_tray("Asha"))
     write_file("t", "\{")
     press(app, "l", "May not be saved")
     large = screen_of(app)
-    expect large.words()
-      .list()
-      .join(" ")
-      .contains(
-        "May not be saved: the comparison's file is damaged. Fetch the organizer, then key it again."
-      )
+    expect as_one_line(large).contains(
+      "May not be saved: the comparison's file is damaged. Fetch the organizer, then key it again."
+    )
 
     expect_in_8_rows(app, 30, "", tray, "May not be saved")
     app.resize(80, 24)
@@ -1382,8 +1218,9 @@ test "a window that shrinks cuts the warning and not the tray, until it grows ag
 }
 
 test "the longest name and codes are whole at 30 by 8, with a damaged file" with scenarios {
-  on_a_machine(() => {
-    (app, tray) = first_tray("W".repeat(20), "--trays 3000")
+  name = "W".repeat(20)
+  with_comparison("--panel {name},Ben --trays 3000", () => {
+    (app, tray) = (open_tray(1, name), small_tray(name))
     write_file("t", "\{")
     expect_in_8_rows(app, 30, "l", tray, "May not be saved")
   })
@@ -1391,10 +1228,10 @@ test "the longest name and codes are whole at 30 by 8, with a damaged file" with
 
 test "at 30 by 8, a file that's prepared again leaves the tray and its warning whole"
     with scenarios {
-  on_a_machine(() => {
-    (app, tray) = first_tray("Asha")
+  with_comparison("--panel Asha,Ben", () => {
+    (app, tray) = (open_tray(1, "Asha"), small_tray("Asha"))
     remove_file("t")
-    expect run_command("new t --panel Asha,Ben").exit_code == 0
+    run_new("--panel Asha,Ben")
     expect_in_8_rows(app, 30, "l", tray, file_has_changed)
   })
 }
@@ -1402,8 +1239,8 @@ test "at 30 by 8, a file that's prepared again leaves the tray and its warning w
 test "at 30 by 8, the tray is whole with a missing file, or a damaged one and no panel"
     with scenarios {
   (has_panel, is_missing) = each((true, true), (false, true), (false, false))
-  on_a_machine(() => {
-    (app, tray) = first_tray(if has_panel { "Asha" } else { none })
+  with_comparison(panel_if(has_panel), () => {
+    (app, tray) = (open_tray(1, asha_if(has_panel)), small_tray(asha_if(has_panel)))
     if is_missing { remove_file("t") } else { write_file("t", "\{") }
     expect_in_8_rows(app, 30, "l", tray, "May not be saved")
   })

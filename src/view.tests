@@ -4,6 +4,7 @@ import tasks
 import extra/tui
 import ./keyboard { Backlog }
 import ./panel { Names }
+import ./screen_text { as_one_line, down, up }
 
 with Keyboard = Backlog.new()
 
@@ -207,7 +208,7 @@ test "an answer that isn't saved keeps its tray, and can be keyed again" {
 
 test "a warning is shown whole on a small screen" {
   var screen = rig(:save_failed("no such file or folder"), (48, each(10..24)))
-  expect screen.press("m").words().list().join(" ").contains("then key it again.")
+  expect as_one_line(screen.press("m")).contains("then key it again.")
 }
 
 test "a taster is told if the file has changed, in any window, and the tray stays" {
@@ -308,8 +309,6 @@ test "Q closes a window that's too small" {
 
 const trio: Names = ["Chen", "Asha", "Ben"]
 const held = Card { ..first, holder: "Asha" }
-const up = "\x1b[A"
-const down = "\x1b[B"
 
 fn just_listed(reply: Reply, size: (Int, Int) = (80, 24), names: Names = trio) -> Rig {
   session = ui.Session.new(size)
@@ -333,8 +332,6 @@ fn serving(outcome: Outcome, size: (Int, Int) = (80, 24), card: Card = held) -> 
   _ = screen.press("", after: 1s)
   screen
 }
-
-fn as_one_line(screen: Str) -> Text { screen.words().list().join(" ") }
 
 test "a panel's screen lists the names in order, and L, M and R answer nothing there" {
   var screen = listing(:offered(:tray(held)), each((80, 24), (30, 8)))
