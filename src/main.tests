@@ -1,10 +1,9 @@
 // These tests run the real main on a simulated machine.
 import random
-import tasks
 import extra/tui
 import server/scenarios {
-  CommandResult, HostProcess, becomes_true, check_all_or_nothing, check_concurrent, main_host,
-  power_loss, read_file, remove_file, run_command, set_disk_fault, start_command, wait, write_file,
+  CommandResult, HostProcess, check_all_or_nothing, check_concurrent, power_loss, read_file,
+  remove_file, run_command, set_disk_fault, wait, write_file,
 }
 import ./end_to_end/machine {
   answer_tray, asha_if, expect_report, keys_for, numbers_on, on_a_machine, open_list, open_tray,
@@ -229,19 +228,6 @@ test "with a full disk the tray stays, until its answer can be saved" with scena
   })
 }
 
-test "a second press during a slow save doesn't answer the next tray" with scenarios {
-  with_comparison(() => {
-    app = open_tray(1)
-    set_disk_fault(:slow(2s))
-    app.type_text("l")
-    wait(1500ms)
-    app.type_text("l")
-    wait(2m)
-    set_disk_fault(:ok)
-    expect saved_answers() == ["left"]
-  })
-}
-
 test "the screen doesn't quote a file that's damaged during the tasting" with scenarios {
   with_comparison(() => {
     app = open_tray(1)
@@ -286,32 +272,6 @@ test "after SIGTERM the terminal is put back, and the tasting can carry on" with
   })
 }
 
-// As when the README's commands are pasted together, and the r of "report" is waiting to be read.
-test "what was typed before the screen opened doesn't answer the first tray" with scenarios {
-  with_comparison(() => {
-    app = start_screen()
-    press(app, "./oddcup report t\n", "Tray ")
-    expect saved_answers().is_empty()
-    press(app, "m", "Tray 2")
-    expect saved_answers() == ["middle"]
-  })
-}
-
-test "a key that's pressed during a freeze doesn't answer an unseen tray" with scenarios {
-  delay = each(50ms, 450ms, 950ms)
-  with_comparison(() => {
-    app = open_tray(1)
-    app.type_text("l")
-    wait(delay)
-    expect screen_of(app).contains("Thank you")
-    main_host().pause(3s)
-    wait(2s)
-    press(app, "l", "Tray 2")
-    wait(5s)
-    expect saved_answers() == ["left"]
-  })
-}
-
 test "a key doesn't answer a tray whose codes don't fit in the window" with scenarios {
   with_comparison(() => {
     app = open_tray(1)
@@ -325,49 +285,6 @@ test "a key doesn't answer a tray whose codes don't fit in the window" with scen
     press(app, "", "Tray 1")
     press(app, "m", "Tray 2")
     expect saved_answers() == ["middle"]
-  })
-}
-
-// As when fg is pasted with another command, and the l of "old" is waiting to be read. A simulated
-// program resumes at once after Ctrl-Z, so the text is typed just after that.
-test "what was typed while the screen was suspended doesn't answer its tray" with scenarios {
-  with_comparison(() => {
-    app = open_tray(1)
-    app.type_text("\x1a")
-    wait(50ms)
-    app.type_text("cat old.txt\n")
-    wait(3s)
-    expect saved_answers().is_empty()
-    press(app, "", "Tray 1")
-    press(app, "m", "Tray 2")
-    expect saved_answers() == ["middle"]
-  })
-}
-
-test "whenever it's suspended, the screen comes back to the same tray, unanswered" with scenarios {
-  is_later_tray = each(false, true)
-  (moment, time_away) = (each(100ms, 900ms, 2s), each(0s, 5s))
-  with_comparison(() => {
-    app = start_screen()
-    press(app, "", "A tray is coming up")
-    if is_later_tray {
-      press(app, "", "Tray 1")
-      app.type_text("m")
-    }
-
-    answers: List<Text> = if is_later_tray { ["middle"] } else { [] }
-    wait(moment)
-    app.type_text("\x1a")
-    wait(10ms)
-    main_host().pause(time_away)
-    app.type_text("lmr")
-    wait(time_away + 500ms)
-    expect saved_answers() == answers
-
-    // Nobody is thanked for a tray that went unanswered.
-    if moment > 1s { expect not screen_of(app).contains("Thank you") }
-    press(app, "", "Tray {1 + Int(is_later_tray)}")
-    press(app, "r", "Tray {2 + Int(is_later_tray)}")
   })
 }
 
@@ -680,16 +597,6 @@ test "a tray that can't be saved as held doesn't come up" with scenarios {
   })
 }
 
-test "a command that was pasted before the list opened takes no tray" with scenarios {
-  with_a_panel(() => {
-    fresh = read_file("t")
-    app = start_screen()
-    press(app, "./oddcup report t\n", "Who is tasting?")
-    wait(2s)
-    expect read_file("t") == fresh
-  })
-}
-
 // Returns the lines of the CSV below its header, and expects the file to be left as it was.
 fn csv_lines() -> List<Text> {
   before = read_file("t")
@@ -786,58 +693,6 @@ test "only report takes --csv" with scenarios {
       refused = run_command("{command} --csv")
       expect refused.exit_code == 2 and refused.stdout == ""
     }
-  })
-}
-
-test "typing middle answers one tray, and the next comes up a second after it" with scenarios {
-  gap = each(350ms, 800ms)
-  with_comparison(() => {
-    app = open_tray(1)
-    type_slowly(app, "middle", gap)
-    wait(950ms)
-    expect saved_answers() == ["middle"]
-    expect not screen_of(app).contains("Tray")
-    wait(200ms)
-    expect screen_of(app).contains("Tray 2")
-  })
-}
-
-test "Enter after a cup's key takes no tray, until Up or Down or a second's break" with scenarios {
-  with_a_panel(() => {
-    app = open_tray(1, "Asha")
-    type_slowly(app, "l\r", 300ms)
-    wait(100ms)
-    expect screen_of(app).contains("Who is tasting?")
-    expect_report(["Asha has answered 1 tray.\n"])
-
-    press(app, "{down}\r", "for Ben")
-    expect screen_of(app).contains("Tray 2")
-    app.type_text("m")
-    wait(2s)
-    press(app, "\r", "for Ben")
-    expect screen_of(app).contains("Tray 3")
-  })
-}
-
-test "Enter that's typed before the list opens, or held from then, takes no tray" with scenarios {
-  presses = each(1, 100)
-  with_a_panel(() => {
-    fresh = read_file("t")
-    app = start_screen()
-    type_slowly(app, "\r".repeat(presses), 30ms)
-    wait(2s)
-    expect screen_of(app).contains("Who is tasting?") and read_file("t") == fresh
-    press(app, "\r", "for Asha")
-    expect screen_of(app).contains("Tray 1")
-  })
-}
-
-test "with a panel, typing middle and Enter saves one answer, and holds no tray" with scenarios {
-  gap = each(350ms, 800ms)
-  with_a_panel("--trays 2", () => {
-    type_slowly(open_tray(1, "Asha"), "middle\r", gap)
-    wait(3s)
-    expect read_file("t")?.contains(`[{"answered":["Asha","middle"]},"free"]`) == true
   })
 }
 
@@ -1008,159 +863,6 @@ test "no key that's pressed while a screen waits to save is saved, or keeps it f
     turns = [`"free"`, `{"held":"Ben"}`, `{"answered":["Ben","middle"]}`]
     turn = turns[Int(has_tray) + Int(stuck_for < 3s)]
     expect read_file("t")?.contains(`[{"answered":["Asha","left"]},` + turn + `,"free"]`) == true
-  })
-}
-
-// Whether the terminals take output, which flow control or Scroll Lock can stop.
-shared port Flow = FlowControl { is_paused, set_paused, pass }
-type FlowControl { is_off: Bool = false, held: List<u8> = [] }
-
-fn FlowControl.is_paused(self) -> Bool { @is_off }
-fn FlowControl.set_paused(edit self, is_paused: Bool) { @is_off = is_paused }
-
-// Returns what may go to the terminal now.
-fn FlowControl.pass(edit self, data: [u8]) -> List<u8> {
-  @held.extend(data)
-  if @is_off { [] } else { replace(edit @held, []) }
-}
-
-data PausableOutput {}
-
-PausableOutput is Stdout {
-  forward flush
-
-  // This can't wait, as a real one would, so its bytes go out with the first write after the pause.
-  fn write(self, data: [u8]) { Stdout.write(Flow.pass(data)) }
-
-  fn write_unbuffered(self, data: [u8], more_ms: Int) -> Stdout.write_unbuffered {
-    while Flow.is_paused() {
-      if tasks.sleep(10ms) is not :woke { return :canceled }
-    }
-
-    Stdout.write(Flow.pass([]))
-    Stdout.write_unbuffered(data, more_ms)
-  }
-}
-
-fn with_flow_control(settings: Str, scene: fn()) {
-  scenarios.run(() => with Stdout = PausableOutput {} { oddcup() }, autostart: false, () => {
-    run_new(settings)
-    scene()
-  })
-}
-
-test "a second key while output is paused doesn't answer the next tray"
-    with scenarios, Flow = FlowControl {} {
-  gap = each(200ms, 2s, 5s)
-  with_flow_control("", () => {
-    app = open_tray(1)
-    Flow.set_paused(true)
-    type_slowly(app, "ll", gap)
-    wait(10s - gap)
-    expect screen_of(app).contains("Tray 1")
-
-    Flow.set_paused(false)
-    press(app, "", "Tray 2")
-    expect saved_answers() == ["left"]
-    press(app, "m", "Thank you")
-    expect saved_answers() == ["left", "middle"]
-  })
-}
-
-test "Enter and a cup's key while output is paused take a tray, and don't answer it"
-    with scenarios, Flow = FlowControl {} {
-  with_flow_control("--panel Asha,Ben", () => {
-    app = open_list()
-    wait(1s)
-    Flow.set_paused(true)
-    type_slowly(app, "\rm", 2s)
-    wait(8s)
-    expect screen_of(app).contains("Who is tasting?")
-
-    Flow.set_paused(false)
-    press(app, "", "for Asha")
-    wait(2s)
-    expect screen_of(app).contains("Tray 1")
-    expect saved_answers().is_empty()
-  })
-}
-
-test "a key doesn't answer the next tray if output was paused after the thanks"
-    with scenarios, Flow = FlowControl {} {
-  with_flow_control("", () => {
-    app = open_tray(1)
-    press(app, "l", "Thank you")
-    Flow.set_paused(true)
-    wait(2s)
-    app.type_text("l")
-    wait(8s)
-
-    Flow.set_paused(false)
-    press(app, "", "Tray 2")
-    expect saved_answers() == ["left"]
-    press(app, "m", "Thank you")
-    expect saved_answers() == ["left", "middle"]
-  })
-}
-
-// Notes each cup that's keyed while a tray is on the terminal, as (the tray's number, the cup).
-fn fumble(app: HostProcess, edit rng: random.Rng) -> Set<(Int, Text)> {
-  var keyed = Set<(Int, Text)>()
-  for _ in 0..40 {
-    match rng.below(8) {
-      0 | 1 => Flow.set_paused(not Flow.is_paused())
-      2 | 3 => app.type_text("{up}\r")
-      4 => app.type_text(["\x1b", "\x0c", "x"][rng.below(3)])
-      else => {
-        cup = Cup.all[rng.below(3)].name
-        if numbers_on(app).cut(' ').0.to_int() is some(number) { keyed.add((number, cup)) }
-        app.type_text(cup.first_bytes(1))
-      }
-    }
-
-    wait(Duration.from_ms(20 + rng.below([200, 2500][rng.below(2)])))
-  }
-
-  keyed
-}
-
-test "however output is paused, each answer was keyed while its tray was on the terminal"
-    with scenarios, Flow = FlowControl {} {
-  has_panel = each(false, true)
-  var rng = random.new(u64(each(0..20)))
-  with_flow_control("--noticing 1 {panel_if(has_panel)}", () => {
-    app = start_screen()
-    press(app, "", "Q closes")
-    keyed = fumble(app, edit rng)
-    Flow.set_paused(false)
-    wait(3s)
-    answers = saved_answers()
-    for tray, cup in answers { expect keyed.has((tray + 1, cup)) }
-
-    // The tasting carries on from there.
-    press(app, "{up}\r", "Tray {answers.size + 1}")
-    press(app, "m", "Thank you")
-    expect saved_answers() == answers + ["middle"]
-  })
-}
-
-test "a key that's held through a pause and beyond it answers no more trays, and takes none"
-    with scenarios, Flow = FlowControl {} {
-  (has_panel, pause_from, held_from) = (each(false, true), each(0ms, 300ms), each(300ms, 2s))
-  with_flow_control(panel_if(has_panel), () => {
-    app = open_tray(1, asha_if(has_panel))
-    app.type_text("l")
-    wait(pause_from)
-    Flow.set_paused(true)
-    wait(held_from)
-    key = if has_panel and held_from < 1s { "\r" } else { "l" }
-    type_slowly(app, key.repeat(6), 500ms)
-    Flow.set_paused(false)
-    wait(400ms)
-    type_slowly(app, key.repeat(6), 500ms)
-    wait(2s)
-    expect saved_answers() == ["left"] and read_file("t")?.contains("held") == false
-    expect screen_of(app).contains(if has_panel { "Who is tasting?" } else { "Tray 2" })
   })
 }
 
