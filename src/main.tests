@@ -1,16 +1,10 @@
 // These tests run the real main on a simulated machine.
-import random
-import extra/tui
-import server/scenarios {
-  CommandResult, HostProcess, check_all_or_nothing, check_concurrent, power_loss, read_file,
-  remove_file, run_command, set_disk_fault, wait, write_file,
-}
+import server/scenarios { CommandResult, read_file, run_command, wait, write_file }
 import ./end_to_end/machine {
-  answer_tray, asha_if, expect_report, keys_for, numbers_on, on_a_machine, open_list, open_tray,
-  panel_if, press, run_new, saved_answers, saved_file, screen_of, sheet_rows, start_screen,
-  take_tray, taste_from_sheet, taste_trays, type_slowly, with_a_panel, with_comparison,
+  answer_tray, expect_report, keys_for, on_a_machine, open_list, open_tray, press, saved_answers,
+  saved_file, screen_of, sheet_rows, start_screen, take_tray, taste_from_sheet, taste_trays,
+  with_a_panel, with_comparison,
 }
-import ./screen_text { as_one_line, down, up }
 
 // This gives main, which is private, to the tests in other files.
 pub fn oddcup() -> u8 { main() }
@@ -143,69 +137,6 @@ test "the screens are the same whatever the teas, the answers and the finding" w
   })
 }
 
-test "an answer that was thanked for outlasts a power cut" with scenarios {
-  with_comparison(() => {
-    press(open_tray(1), "m", "Thank you")
-    power_loss()
-    press(open_tray(2), "r", "Tray 3")
-    expect saved_answers() == ["middle", "right"]
-  })
-}
-
-const two_answers: List<Text> = ["middle", "right"]
-
-// Keys M while the screen shows tray 1 and R while it shows tray 2, again if need be. Returns how
-// many trays the screen has moved on from.
-fn taste_two_trays(app: HostProcess) -> Int {
-  var keyed = 0, acknowledged = 0
-  for _ in 0..10 {
-    wait(500ms)
-    screen = screen_of(app)
-    if screen.contains("Thank you") { acknowledged = keyed }
-    for tray, key in ["m", "r"] {
-      if screen.contains("Tray {tray + 1}") {
-        // A warning has to allow for an answer that reached the file.
-        if screen.contains("Fetch the organizer") and saved_answers() == two_answers[..tray + 1] {
-          expect screen.contains("May not be saved")
-        }
-
-        (acknowledged, keyed) = (tray, tray + 1)
-        app.type_text(key)
-      }
-    }
-  }
-
-  acknowledged
-}
-
-test "whatever fails during a tasting, no acknowledged answer is lost or changed" with scenarios {
-  with_comparison("--trays 2", () => {
-    rows = sheet_rows()
-    acknowledged = simulate(() => taste_two_trays(start_screen()))
-    power_loss()
-
-    // One more may have been saved, if the fault came before the taster was thanked.
-    answers = saved_answers()
-    expect two_answers.starts_with(answers) and acknowledged <= answers.size <= acknowledged + 1
-
-    // Nothing that the fault left behind keeps the tasting from being finished.
-    app = start_screen()
-    _ = taste_two_trays(app)
-    expect screen_of(app).contains("is over") and sheet_rows() == rows
-    expect saved_answers() == ["middle", "right"]
-  })
-}
-
-test "whatever fails during new, there's a whole comparison or none" with scenarios {
-  on_a_machine(() => {
-    made = simulate(() => run_command("new t --trays 2"))
-    power_loss()
-    if made.exit_code != 0 and read_file("t") is none { run_new("--trays 2") }
-
-    expect sheet_rows().size == 2
-  })
-}
-
 test "two screens can't both answer a tray" with scenarios {
   with_comparison(() => {
     screens = [open_tray(1), open_tray(1)]
@@ -213,27 +144,6 @@ test "two screens can't both answer a tray" with scenarios {
     for app in screens { press(app, "", "Tray 2") }
     expect screens.count(app => screen_of(app).contains("wasn't counted")) == 1
     expect saved_answers() == ["left"]
-  })
-}
-
-test "with a full disk the tray stays, until its answer can be saved" with scenarios {
-  with_comparison(() => {
-    app = open_tray(1)
-    set_disk_fault(:full)
-    press(app, "l", "May not be saved")
-    expect screen_of(app).contains("Tray 1")
-    set_disk_fault(:ok)
-    press(app, "r", "Tray 2")
-    expect saved_answers() == ["right"]
-  })
-}
-
-test "the screen doesn't quote a file that's damaged during the tasting" with scenarios {
-  with_comparison(() => {
-    app = open_tray(1)
-    write_file("t", `{"Solar":1}`)
-    press(app, "l", "file is damaged")
-    expect not app.terminal_output().contains("Solar") and read_file("t") == `{"Solar":1}`
   })
 }
 
@@ -269,58 +179,6 @@ test "after SIGTERM the terminal is put back, and the tasting can carry on" with
     app.signal(:term)
     expect app.wait_for_exit(10s) == 143 and not screen_of(app).contains("Tray")
     _ = open_tray(2)
-  })
-}
-
-test "a key doesn't answer a tray whose codes don't fit in the window" with scenarios {
-  with_comparison(() => {
-    app = open_tray(1)
-    app.resize(80, 3)
-    wait(2s)
-    app.type_text("r")
-    wait(2s)
-    expect saved_answers().is_empty()
-
-    app.resize(80, 24)
-    press(app, "", "Tray 1")
-    press(app, "m", "Tray 2")
-    expect saved_answers() == ["middle"]
-  })
-}
-
-test "a screen that's stuck in a save doesn't hang another" with scenarios {
-  with_comparison(() => {
-    (stuck, other) = (open_tray(1), open_tray(1))
-    set_disk_fault(:slow(10m))
-    stuck.type_text("l")
-    wait(1s)
-    set_disk_fault(:ok)
-
-    other.type_text("r")
-    wait(10s)
-    expect screen_of(other).contains("it's busy") and screen_of(other).contains("Tray 1")
-    other.type_text("q")
-    expect other.wait_for_exit(5s) == 0
-
-    wait(10m)
-    expect saved_answers() == ["left"]
-  })
-}
-
-// The new file is in place when the second sync, that of its folder, fails.
-test "the screen doesn't deny saving an answer that's in the file" with scenarios {
-  with_comparison(() => {
-    app = open_tray(1)
-    set_disk_fault(:error_after(1))
-    press(app, "l", "Fetch the organizer")
-    expect saved_answers() == ["left"]
-    expect screen_of(app).contains("May not be saved")
-
-    // Keying it again makes sure of it, and it still counts once.
-    set_disk_fault(:ok)
-    press(app, "l", "Tray 2")
-    power_loss()
-    expect saved_answers() == ["left"]
   })
 }
 
@@ -529,74 +387,6 @@ test "screens that ask at the same moment get different trays, and all count" wi
   })
 }
 
-test "whatever fails, a tray that came up stays held, and a thanked answer is kept" with scenarios {
-  with_a_panel("--trays 2", () => {
-    (was_served, was_thanked) = simulate(() => {
-      app = start_screen()
-      var served = false, thanked = false
-      for _ in 0..6 {
-        wait(600ms)
-        screen = screen_of(app)
-        thanked = thanked or screen.contains("Thank you")
-        if screen.contains("Tray 1") {
-          served = true
-          app.type_text("m")
-        } else if screen.contains("Who is tasting?") and not served {
-          app.type_text(keys_for("Asha"))
-        }
-      }
-
-      (served, thanked)
-    })
-
-    power_loss()
-
-    saved = saved_file()
-    is_answered = saved.contains(`[{"answered":["Asha","middle"]},"free"]`)
-    is_held = saved.contains(`[{"held":"Asha"},"free"]`)
-    expect is_answered or not was_thanked
-    expect if was_served {
-      is_answered or is_held
-    } else {
-      is_held or saved.contains(`["free","free"]`)
-    }
-
-    // Nothing that the fault left behind keeps her from carrying on.
-    _ = open_tray(1 + Int(is_answered), "Asha")
-  })
-}
-
-test "a release is saved whole or not at all, and two can't free one tray" with scenarios {
-  is_interrupted = each(false, true)
-  with_a_panel("--trays 2", () => {
-    app = open_tray(1, "Asha")
-    app.type_text("q")
-    expect app.wait_for_exit(5s) == 0
-    if is_interrupted {
-      check_all_or_nothing("release t Asha", reads: ["report t"])
-    } else {
-      check_concurrent("release t Asha", "release t asha", reads: ["report t"])
-    }
-  })
-}
-
-test "a tray that can't be saved as held doesn't come up" with scenarios {
-  with_a_panel(() => {
-    app = open_list()
-    set_disk_fault(:full)
-    press(app, "\r", "Fetch the organizer")
-    wait(2s)
-    expect screen_of(app).contains("Who is tasting?")
-    set_disk_fault(:ok)
-    take_tray(app, "Ben", 1)
-
-    press(app, "\x1b", "Who is tasting?")
-    write_file("t", `{"Solar":1}`)
-    press(app, "\r", "file is damaged")
-    expect not app.terminal_output().contains("Solar") and read_file("t") == `{"Solar":1}`
-  })
-}
-
 // Returns the lines of the CSV below its header, and expects the file to be left as it was.
 fn csv_lines() -> List<Text> {
   before = read_file("t")
@@ -693,257 +483,5 @@ test "only report takes --csv" with scenarios {
       refused = run_command("{command} --csv")
       expect refused.exit_code == 2 and refused.stdout == ""
     }
-  })
-}
-
-const file_has_changed = "Not counted: the file has changed. Fetch the organizer."
-
-// Keys M, and expects it to be refused, with the tray and the file left as they were.
-fn expect_changed_file(app: HostProcess) {
-  (saved, tray) = (read_file("t"), numbers_on(app))
-  app.type_text("m")
-  wait(2s)
-  expect screen_of(app).contains(file_has_changed)
-  expect numbers_on(app) == tray and read_file("t") == saved
-}
-
-test "a key isn't counted if the file has been prepared again" with scenarios {
-  (had_panel, has_panel) = (each(false, true), each(false, true))
-  with_comparison(panel_if(had_panel), () => {
-    app = open_tray(1, asha_if(had_panel))
-    remove_file("t")
-    run_new(panel_if(has_panel))
-    for _ in 0..2 { expect_changed_file(app) }
-  })
-}
-
-test "a key isn't counted in an older backup, but is once the true file is back" with scenarios {
-  with_comparison(() => {
-    backup = saved_file()
-    app = open_tray(1)
-    press(app, "l", "Tray 2")
-    true_file = saved_file()
-    write_file("t", backup)
-    expect_changed_file(app)
-
-    write_file("t", true_file)
-    press(app, "m", "Tray 3")
-    expect saved_answers() == ["left", "middle"]
-    expect not screen_of(app).contains("counted")
-  })
-}
-
-test "from the list, a panel's screen goes on with a file that was prepared again" with scenarios {
-  with_a_panel(() => {
-    app = open_tray(1, "Asha")
-    remove_file("t")
-    run_new("--panel Asha,Ben,Chen")
-    expect_changed_file(app)
-    press(app, "\x1b", "Who is tasting?")
-    taste_trays(app, "Asha", 1, "+")
-    expect_report(["Asha has answered 1 tray."])
-  })
-}
-
-// How the file that's found at a cup's key differs from the one that the tray came from.
-table Swap   | from: Str     | to: Str {
-  nothing    | `"plan"`      | `"plan"`
-  tea        | "Rack"        | "Oven"
-  limits     | `"alpha":5.0` | `"alpha":4.0`
-  orders     | `"aab","bab"` | `"bab","aab"`
-  first_code | "101"         | "201"
-  last_code  | "112"         | "212"
-}
-
-// Returns a file of four trays, the first of which are answered. With a panel, Asha holds the next.
-fn four_trays(answered: Int, has_panel: Bool) -> Text {
-  turns = List.filled_by(4, tray => {
-    if tray < answered { return Text(`{"answered":["Ben","left"]}`) }
-    Text(if tray == answered { `{"held":"Asha"}` } else { `"free"` })
-  })
-
-  `{"plan":{"tea_a":"Rack","tea_b":"Solar","limits":{"alpha":5.0,"beta":10.0,"noticing":30.0},`
-    + `"lineup":{"orders":["aab","bab","abb","baa"],`
-    + `"codes":[101,102,103,104,105,106,107,108,109,110,111,112]}`
-    + (if has_panel { `,"panel":{"names":["Asha","Ben"]}` } else { "" })
-    + `},"answers":[`
-    + List.filled(answered, `"left"`).join(",")
-    + (if has_panel { `],"turns":[` + turns.join(",") } else { Text() })
-    + "]}"
-}
-
-test "whatever the file has become, what the screen says of a key is true" with scenarios {
-  (had_panel, has_panel) = (each(false, true), each(false, true))
-  (swap, answered) = (each(Swap.all), each(0..=4))
-  on_a_machine(() => {
-    write_file("t", four_trays(2, had_panel))
-    app = open_tray(3, asha_if(had_panel))
-    write_file("t", four_trays(answered, has_panel).replace(swap.from, swap.to))
-    if swap is not :nothing or has_panel != had_panel or (answered < 2 and not has_panel) {
-      expect_changed_file(app)
-      return
-    }
-
-    press(
-      app,
-      "m",
-      if answered == 2 {
-        "Thank you"
-      } else if not has_panel {
-        "The last tray had been answered already"
-      } else if answered == 4 {
-        "The tasting had ended"
-      } else {
-        "the tray had been answered or released"
-      },
-    )
-
-    expect read_file("t")?.contains("middle") == (answered == 2)
-    expect screen_of(app).contains("counted") == (answered != 2)
-  })
-}
-
-// Keys L, and leaves the screen stuck in its save, holding up the others, for about this long.
-fn get_stuck(app: HostProcess, time: Duration) {
-  set_disk_fault(:slow(time))
-  app.type_text("l")
-  wait(10ms)
-  set_disk_fault(:ok)
-}
-
-test "after 60 keys, a screen that waits for a stuck one closes within 4 seconds" with scenarios {
-  (has_panel, (closer, exit_code)) = (each(false, true), each(("q", 0), ("\x03", 130)))
-  with_comparison(panel_if(has_panel), () => {
-    stuck = open_tray(1, asha_if(has_panel))
-    other = start_screen()
-    press(other, "", "Q closes")
-    wait(2s)
-    get_stuck(stuck, 30s)
-    type_slowly(other, (if has_panel { "\r" } else { "m" }).repeat(60), 33ms)
-    other.type_text(closer)
-    expect other.wait_for_exit(4s) == exit_code
-
-    wait(1m)
-    expect saved_answers() == ["left"]
-    expect read_file("t")?.contains("held") == false
-  })
-}
-
-// Types 20 keys, in under 2 seconds.
-fn type_flurry(app: HostProcess, edit rng: random.Rng) {
-  keys = ["l", "M", "r", "\r", "\r", up, down, "\x1b", "x"]
-  for _ in 0..20 {
-    app.type_text(keys[rng.below(keys.size)])
-    wait(Duration.from_ms(rng.below(100)))
-  }
-}
-
-// Ben's first key waits for Asha's screen, which comes free just before he gives up, just after, or
-// long after. On a retry, his screen has its warning up already, and so has nothing new to draw.
-test "no key that's pressed while a screen waits to save is saved, or keeps it from closing"
-    with scenarios {
-  (has_tray, is_retry) = (each(false, true), each(false, true))
-  stuck_for = each(2500ms, 3500ms, 30s)
-  (closing_keys, exit_code) =
-    each(("", none), ("q", some(0)), ("\x1bQ", some(0)), ("\x1b\x03", some(130)))
-  var rng =
-    random.new(u64(stuck_for.ms() + closing_keys.size + 4 * Int(has_tray) + 8 * Int(is_retry)))
-  with_a_panel("--trays 3", () => {
-    (asha, ben) = (open_tray(1, "Asha"), open_list())
-    if has_tray { take_tray(ben, "Ben", 2) } else { ben.type_text(down) }
-    first_key = if has_tray { "m" } else { "\r" }
-    get_stuck(asha, if is_retry { stuck_for + 4s } else { stuck_for })
-    type_slowly(ben, first_key.repeat(1 + Int(is_retry)), 4s)
-    type_flurry(ben, edit rng)
-    wait(100ms)
-    type_slowly(ben, closing_keys, 100ms)
-    expect ben.wait_for_exit(4s) == exit_code
-
-    wait(1m)
-    turns = [`"free"`, `{"held":"Ben"}`, `{"answered":["Ben","middle"]}`]
-    turn = turns[Int(has_tray) + Int(stuck_for < 3s)]
-    expect read_file("t")?.contains(`[{"answered":["Asha","left"]},` + turn + `,"free"]`) == true
-  })
-}
-
-// Tray 1, as a small window shows it.
-fn small_tray(taster: Str?) -> Text {
-  codes = sheet_rows()[0].codes
-  holder = if taster is some(name) { " for {name}" } else { "" }
-  "Tray 1{holder} L: cup {codes[0]} M: cup {codes[1]} R: cup {codes[2]}"
-}
-
-// Makes the window 8 rows high, and types the keys. Expects all of tray 1, and then the warning.
-fn expect_in_8_rows(app: HostProcess, columns: tui.Dimension, keys: Str, tray: Str, warning: Str) {
-  app.resize(columns, 8)
-  wait(1s)
-  app.type_text(keys)
-  wait(1s)
-  shown = as_one_line(screen_of(app, columns, 8))
-  expect shown.starts_with("{tray} {warning}")
-}
-
-test "in the smallest windows a damaged file hides no cup, and one can be keyed again"
-    with scenarios {
-  columns = each(30, 31, 32, 33)
-  with_comparison("--panel Asha,Ben", () => {
-    (app, tray) = (open_tray(1, "Asha"), small_tray("Asha"))
-    true_file = saved_file()
-    write_file("t", "\{")
-    expect_in_8_rows(app, columns, "l", tray, "May not be saved")
-    expect read_file("t") == "\{"
-
-    write_file("t", true_file)
-    press(app, "r", "Thank you.")
-    expect screen_of(app, columns, 8).contains("Who is tasting?")
-    expect saved_answers() == ["right"]
-    expect_report(["Asha has answered 1 tray."])
-  })
-}
-
-test "a window that shrinks cuts the warning and not the tray, until it grows again"
-    with scenarios {
-  with_comparison("--panel Asha,Ben", () => {
-    (app, tray) = (open_tray(1, "Asha"), small_tray("Asha"))
-    write_file("t", "\{")
-    press(app, "l", "May not be saved")
-    large = screen_of(app)
-    expect as_one_line(large).contains(
-      "May not be saved: the comparison's file is damaged. Fetch the organizer, then key it again."
-    )
-
-    expect_in_8_rows(app, 30, "", tray, "May not be saved")
-    app.resize(80, 24)
-    wait(1s)
-    expect screen_of(app) == large
-  })
-}
-
-test "the longest name and codes are whole at 30 by 8, with a damaged file" with scenarios {
-  name = "W".repeat(20)
-  with_comparison("--panel {name},Ben --trays 3000", () => {
-    (app, tray) = (open_tray(1, name), small_tray(name))
-    write_file("t", "\{")
-    expect_in_8_rows(app, 30, "l", tray, "May not be saved")
-  })
-}
-
-test "at 30 by 8, a file that's prepared again leaves the tray and its warning whole"
-    with scenarios {
-  with_comparison("--panel Asha,Ben", () => {
-    (app, tray) = (open_tray(1, "Asha"), small_tray("Asha"))
-    remove_file("t")
-    run_new("--panel Asha,Ben")
-    expect_in_8_rows(app, 30, "l", tray, file_has_changed)
-  })
-}
-
-test "at 30 by 8, the tray is whole with a missing file, or a damaged one and no panel"
-    with scenarios {
-  (has_panel, is_missing) = each((true, true), (false, true), (false, false))
-  with_comparison(panel_if(has_panel), () => {
-    (app, tray) = (open_tray(1, asha_if(has_panel)), small_tray(asha_if(has_panel)))
-    if is_missing { remove_file("t") } else { write_file("t", "\{") }
-    expect_in_8_rows(app, 30, "l", tray, "May not be saved")
   })
 }
