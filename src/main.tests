@@ -45,6 +45,19 @@ test "new shows the chances for the settings that were asked for" with scenarios
   })
 }
 
+test "new shows that five trays can't reach either of the usual limits" with scenarios {
+  on_a_machine(() => {
+    made = run_command("new t --trays 5")
+    expect made.exit_code == 0 and made.stdout.contains("""
+      How it may end          If nobody notices  If 30.0% notice
+      A difference is found               0.00%            0.00%
+      No difference is found              0.00%            0.00%
+      More tasting is needed            100.00%          100.00%
+      Trays on average                      5.0              5.0
+      """)
+  })
+}
+
 test "the sheet's heading gives the panel and its share" with scenarios {
   (setting, share) = each(
     ("--each 4", "Each taster may answer at most 4 trays."),

@@ -1,8 +1,8 @@
 // A file that's damaged, deleted or replaced while a screen is open on it.
 import server/scenarios { HostProcess, read_file, remove_file, wait, write_file }
-import /src/screen_text { file_has_changed }
+import /src/screen_text { as_one_line, file_has_changed }
 import ./machine {
-  asha_if, expect_report, numbers_on, on_a_machine, open_tray, panel_if, press, run_new,
+  asha_if, expect_report, numbers_on, on_a_machine, open_list, open_tray, panel_if, press, run_new,
   saved_answers, saved_file, screen_of, taste_trays, with_a_panel, with_comparison,
 }
 
@@ -13,6 +13,14 @@ fn expect_changed_file(app: HostProcess) {
   wait(2s)
   expect screen_of(app).contains(file_has_changed)
   expect numbers_on(app) == tray and read_file("t") == saved
+}
+
+// Presses Enter, and expects the list of Asha and Ben to stay, with this warning.
+fn expect_list_stays(app: HostProcess, warning: Str) {
+  app.type_text("\r")
+  wait(2s)
+  expect as_one_line(screen_of(app)).contains("Who is tasting? Asha Ben")
+  expect screen_of(app).contains(warning)
 }
 
 // How the file that's found at a cup's key differs from the one that the tray came from.
@@ -86,6 +94,29 @@ test "from the list, a panel's screen goes on with a file that was prepared agai
     press(app, "\x1b", "Who is tasting?")
     taste_trays(app, "Asha", 1, "+")
     expect_report(["Asha has answered 1 tray."])
+  })
+}
+
+test "a name takes no tray from a file that was prepared again without it" with scenarios {
+  settings = each("--panel Chen,Dev", "")
+  with_comparison("--panel Asha,Ben", () => {
+    app = open_list()
+    wait(1s)
+    remove_file("t")
+    run_new(settings)
+    fresh = saved_file()
+    expect_list_stays(app, "That name isn't on the panel any more. Fetch the organizer.")
+    expect saved_file() == fresh
+  })
+}
+
+test "a name takes no tray from a file that has gone, and doesn't bring it back" with scenarios {
+  with_comparison("--panel Asha,Ben", () => {
+    app = open_list()
+    wait(1s)
+    remove_file("t")
+    expect_list_stays(app, "Can't take a tray: no such file or folder. Fetch the organizer.")
+    expect read_file("t") is none
   })
 }
 

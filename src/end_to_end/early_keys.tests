@@ -3,7 +3,7 @@
 import server/scenarios { main_host, read_file, set_disk_fault, wait }
 import /src/screen_text { down, up }
 import ./machine {
-  expect_report, open_tray, press, saved_answers, screen_of, start_screen, type_slowly,
+  expect_report, open_tray, press, saved_answers, saved_file, screen_of, start_screen, type_slowly,
   with_a_panel, with_comparison,
 }
 
@@ -77,6 +77,24 @@ test "Enter after a cup's key takes no tray, until Up or Down or a second's brea
     wait(2s)
     press(app, "\r", "for Ben")
     expect screen_of(app).contains("Tray 3")
+  })
+}
+
+test "End picks out the last name, but doesn't let a prompt Enter choose it" with scenarios {
+  with_comparison("--panel Asha,Ben,Chen", () => {
+    app = open_tray(1, "Asha")
+    for key in ["l", "\x1b[F"] {
+      app.type_text(key)
+      wait(300ms)
+    }
+
+    app.type_text("\r")
+    wait(2s)
+    expect saved_answers() == ["left"] and not saved_file().contains("held")
+    expect screen_of(app).contains("Who is tasting?")
+
+    press(app, "\r", "for Chen")
+    expect screen_of(app).contains("Tray 2")
   })
 }
 

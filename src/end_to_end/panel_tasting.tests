@@ -2,7 +2,7 @@
 import server/scenarios { CommandResult, read_file, run_command, wait, write_file }
 import ./machine {
   answer_tray, expect_report, keys_for, open_list, open_tray, press, saved_answers, saved_file,
-  screen_of, take_tray, taste_trays, with_a_panel,
+  screen_of, take_tray, taste_trays, with_a_panel, with_comparison,
 }
 
 // Returns all that tasters and the organizer see while Asha and Ben answer three trays.
@@ -114,6 +114,20 @@ test "a tray stays held when its screen is killed, or left by Esc" with scenario
     take_tray(app, "Asha", 1)
     expect_report(["Trays answered: 0.", "Asha has answered 0 trays, and holds tray 1."])
     expect_report(["Ben has answered 0 trays, and holds tray 2."])
+  })
+}
+
+test "a tray stays held after Ctrl-C, until its holder's name is released, however it's spaced"
+    with scenarios {
+  with_comparison("--panel Asha,Ben", () => {
+    app = open_tray(1, "Asha")
+    app.type_text("\x03")
+    expect app.wait_for_exit(5s) == 130
+    expect_report(["Asha has answered 0 trays, and holds tray 1."])
+
+    released = run_command(`release t "  asha "`)
+    expect released.exit_code == 0 and released.stdout.starts_with("Tray 1 is free.")
+    expect not saved_file().contains("held")
   })
 }
 

@@ -123,6 +123,20 @@ test "a key doesn't answer the next tray if output was paused after the thanks"
   })
 }
 
+test "Q closes the screen only once output resumes, and the answer before it is kept"
+    with scenarios, Flow = FlowControl {} {
+  with_flow_control("", () => {
+    app = open_tray(1)
+    wait(1s)
+    Flow.set_paused(true)
+    type_slowly(app, "lq", 2s)
+    expect app.wait_for_exit(3s) is none
+
+    Flow.set_paused(false)
+    expect app.wait_for_exit(5s) == 0 and saved_answers() == ["left"]
+  })
+}
+
 test "however output is paused, each answer was keyed while its tray was on the terminal"
     with scenarios, Flow = FlowControl {} {
   has_panel = each(false, true)

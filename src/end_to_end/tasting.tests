@@ -1,5 +1,5 @@
 // Tastings with no panel, and the ways that a screen closes.
-import server/scenarios { read_file, run_command, write_file }
+import server/scenarios { read_file, run_command, wait, write_file }
 import ./machine {
   on_a_machine, open_tray, press, saved_answers, saved_file, screen_of, start_screen,
   taste_from_sheet, with_comparison,
@@ -57,6 +57,21 @@ test "two screens can't both answer a tray" with scenarios {
     for app in screens { app.type_text("l") }
     for app in screens { press(app, "", "Tray 2") }
     expect screens.count(app => screen_of(app).contains("wasn't counted")) == 1
+    expect saved_answers() == ["left"]
+  })
+}
+
+test "when two screens answer the last tray, both close the tasting, and the first counts"
+    with scenarios {
+  with_comparison("--trays 1", () => {
+    (first, second) = (open_tray(1), open_tray(1))
+    wait(1s)
+    press(first, "l", "This tasting is over. Please tell the organizer.")
+    press(second, "m", "This tasting is over. Please tell the organizer.")
+    expect not screen_of(first).contains("counted")
+    expect screen_of(second)
+      .contains("The last tray had been answered already, so that key wasn't counted.")
+
     expect saved_answers() == ["left"]
   })
 }
