@@ -1,104 +1,24 @@
-// A Session runs the view with no terminal.
 import system { FsError }
-import tasks
 import extra/tui
 import ./keyboard { Backlog }
 import ./panel { Names }
-import ./screen_text { as_one_line, down, up }
+import ./rig { Rig, first, held, letter_for, second, shows_whole, trio, with_long_codes }
+import ./screen_text { as_one_line, down, file_has_changed, up }
 
 with Keyboard = Backlog.new()
 
-const first = Card { number: 1, codes: [472, 815, 203] }
-const second = Card { number: 2, codes: [650, 118, 934] }
-const with_long_codes = Card { number: 3000, codes: [9051, 1207, 4863] }
-
-// A screen whose every answer has the same outcome.
-type Rig {
-  booth: Booth,
-  session: ui.Session,
-  outcome: Outcome,
-  submitted: List<(Int, Cup)> = [],
-  // With a panel, every name that's chosen has the same reply.
-  reply: Reply = :offered(:over),
-  chosen: List<Text> = [],
-}
-
-fn just_opened(outcome: Outcome, size: (Int, Int) = (80, 24), card: Card = first) -> Rig {
-  var screen = Rig { booth: Booth.new(card), session: ui.Session.new(size), outcome }
-  _ = screen.press("")
-  screen
-}
-
-// Returns a screen on which the card has come up.
-fn rig(outcome: Outcome, size: (Int, Int) = (80, 24), card: Card = first) -> Rig {
-  var screen = just_opened(outcome, size, card)
-  _ = screen.press("", after: 1s)
-  screen
-}
-
-// Waits, types the keys, and returns the text on the screen.
-fn Rig.press(edit self, keys: Str, after: Duration = 0s) -> Text {
-  for _ in 0..after.ms() / tick_period.ms() {
-    @freeze(tick_period)
-    _ = @draw()
-  }
-
-  @session.send_keys(keys)
-  @draw().text()
-}
-
-// Lets time pass, without running the view.
-fn Rig.freeze(edit self, time: Duration) {
-  _ = tasks.sleep(time)
-  @session.advance(time)
-}
-
-fn Rig.draw(edit self) -> tui.Frame {
-  Rig { booth, session, outcome, submitted, reply, chosen } = edit self
-  frame = session.render((edit provider) => with ui.View = edit provider {
-    show(
-      edit booth,
-      taster => {
-        chosen.push(taster)
-        reply
-      },
-      (card, cup) => {
-        submitted.push((card.number, cup))
-        outcome
-      },
-    )
-  })
-
-  // As in the program, the frame is written, and then the screen asks for more keys.
-  Keyboard.end_gathering()
-  _ = Keyboard.next(1)
-  frame
-}
-
 test "the screen shows the tray's codes in order, however little room it has" {
-  var screen = rig(:counted(second), each((80, 24), (48, 20), (48, 18), (47, 18), (30, 8)))
+  var screen =
+    Rig.with_tray(:counted(second), each((80, 24), (48, 20), (48, 18), (47, 18), (30, 8)))
   words = screen.press("").words().list()
   expect words.filter(word => word.to_int() is not none) == ["1", "472", "815", "203"]
-}
-
-// Reads the screen as a taster would. A cup's letter starts its line, or else stands under its
-// code.
-fn letter_for(screen: Str, code: Code) -> Text {
-  lines = screen.lines()
-  row = lines.find_where(line => line.contains("{code}")) else panic("the code isn't shown")
-  (before, _) = lines[row].cut_text("{code}")
-  if before.ends_with(": cup ") { return before.trim_suffix(": cup ").trim() }
-
-  under = lines[row + 1..].filter_map(line => line.char_list().get(before.char_count() + 1))
-  letter = under.first_where(char => char is 'A'..='Z') else panic("the cup has no letter")
-  "{letter}"
 }
 
 test "the letter that's shown with a cup's code chooses that cup" {
   size = each((80, 24), (81, 25), (48, 20), (47, 20), (48, 19), (30, 8))
   card = each(first, with_long_codes)
   (place, cup, letter) = each((0, Cup.left, "L"), (1, Cup.middle, "M"), (2, Cup.right, "R"))
-  var screen = rig(:counted(second), size, card)
+  var screen = Rig.with_tray(:counted(second), size, card)
   expect letter_for(screen.press(""), card.codes[place]) == letter
 
   _ = screen.press(each(letter, letter.lower_ascii()))
@@ -107,7 +27,7 @@ test "the letter that's shown with a cup's code chooses that cup" {
 
 test "no cup's code or letter stands out from the others" {
   labels = each(["472", "815", "203"], [" L", " M", " R"])
-  var screen = rig(:counted(second), each((80, 24), (30, 8)))
+  var screen = Rig.with_tray(:counted(second), each((80, 24), (30, 8)))
   runs = screen.draw().runs().flat_map(line => line).filter(run => not run.text.contains("Press"))
   styles = labels.filter_map(label => runs.first_where(run => run.text.contains(label))?.style)
   expect styles.size == 3 and styles[0] == styles[1] and styles[1] == styles[2]
@@ -115,26 +35,26 @@ test "no cup's code or letter stands out from the others" {
 
 test "one key answers, and the next tray comes up" {
   (key, cup) = each(("l", Cup.left), ("m", Cup.middle), ("r", Cup.right), ("L", Cup.left))
-  var screen = rig(:counted(second))
+  var screen = Rig.with_tray(:counted(second))
   expect screen.press(key).contains("Thank you") and screen.submitted == [(1, cup)]
   expect screen.press("", after: 1s).contains("650")
 }
 
 test "typing a code, or any other key, doesn't answer" {
-  var screen = rig(:counted(second))
+  var screen = Rig.with_tray(:counted(second))
   expect screen.press("1234567890 abc\r\t\x1b[C\x1b[200~lmr\x1b[201~").contains("Tray 1")
   expect screen.submitted.is_empty()
 }
 
 test "a key that's held or pressed twice answers one tray" {
-  var screen = rig(:counted(second))
+  var screen = Rig.with_tray(:counted(second))
   _ = screen.press("ll")
   for _ in 0..10 { expect not screen.press("l", after: 700ms).contains("Tray") }
   expect screen.press("", after: 1s).contains("Tray 2") and screen.submitted == [(1, :left)]
 }
 
 test "the next tray comes up after a full second, not counting any before a freeze" {
-  var screen = rig(:counted(second))
+  var screen = Rig.with_tray(:counted(second))
   _ = screen.press("l")
   if each(false, true) {
     _ = screen.press("", after: 900ms)
@@ -174,7 +94,7 @@ fn Rig.strike(edit self, stroke: Stroke, pause: ShortPause) -> Text {
 test "no run of keys answers a second tray, which comes up a second after the last" (
   strokes: List<(Stroke, ShortPause)>,
 ) {
-  var screen = rig(:counted(second))
+  var screen = Rig.with_tray(:counted(second))
   _ = screen.press("m")
   for (stroke, pause) in strokes {
     expect not screen.strike(stroke, pause).contains("Tray")
@@ -186,7 +106,7 @@ test "no run of keys answers a second tray, which comes up a second after the la
 }
 
 test "a key that's down as the screen opens answers nothing, and isn't thanked for" {
-  var screen = just_opened(:counted(second))
+  var screen = Rig.new(Booth.new(first))
   for _ in 0..3 {
     shown = screen.press("r", after: 700ms)
     expect shown.contains("A tray is coming up.") and not shown.contains("Thank you")
@@ -196,7 +116,7 @@ test "a key that's down as the screen opens answers nothing, and isn't thanked f
 }
 
 test "an answer that isn't saved keeps its tray, and can be keyed again" {
-  var screen = rig(:save_failed("the disk is full"))
+  var screen = Rig.with_tray(:save_failed("the disk is full"))
   refused = screen.press("m")
   expect refused.contains("Tray 1") and refused.contains("May not be saved: the disk is full")
   expect not refused.contains("Thank you")
@@ -207,31 +127,26 @@ test "an answer that isn't saved keeps its tray, and can be keyed again" {
 }
 
 test "a warning is shown whole on a small screen" {
-  var screen = rig(:save_failed("no such file or folder"), (48, each(10..24)))
+  var screen = Rig.with_tray(:save_failed("no such file or folder"), (48, each(10..24)))
   expect as_one_line(screen.press("m")).contains("then key it again.")
 }
 
 test "a taster is told if the file has changed, in any window, and the tray stays" {
   size = (each(30, 47, 48, 80), each(8..=21))
-  var screen = if each(false, true) {
-    serving(:file_changed, size)
-  } else {
-    rig(:file_changed, size)
-  }
-
+  var screen = Rig.with_tray(:file_changed, size, each(first, held))
   shown = screen.press("m")
-  expect as_one_line(shown).contains("Not counted: the file has changed. Fetch the organizer.")
+  expect as_one_line(shown).contains(file_has_changed)
   expect shows_whole(shown, first) and screen.press("", after: 2s) == shown
 }
 
 test "a taster is told if the tray had been answered already" {
-  var screen = rig(:not_counted(second))
+  var screen = Rig.with_tray(:not_counted(second))
   expect screen.press("r").contains("wasn't counted")
   expect screen.press("", after: 1s).contains("wasn't counted")
 }
 
 test "once it's over, only Q does anything" {
-  var screen = rig(:counted(none))
+  var screen = Rig.with_tray(:counted(none))
   _ = screen.press("r")
   expect screen.press("lmr", after: 5s).contains("over") and screen.submitted.size == 1
   _ = screen.press("q")
@@ -239,7 +154,7 @@ test "once it's over, only Q does anything" {
 }
 
 test "a screen of any size can be drawn" (columns: u8, rows: u8) {
-  var screen = rig(:save_failed("the disk is full"), (Int(columns), Int(rows)))
+  var screen = Rig.with_tray(:save_failed("the disk is full"), (Int(columns), Int(rows)))
   _ = screen.press("l")
 }
 
@@ -248,16 +163,9 @@ type Columns = Int where 0 <= it <= 60
 type Rows = Int where 0 <= it <= 24
 type Ticks = Int where 1 <= it <= 15
 
-// Whether a taster could read the tray's number, and each of its codes with its letter.
-fn shows_whole(screen: Str, card: Card) -> Bool {
-  screen.contains("Tray {card.number}")
-    and card.codes.all(code => screen.contains("{code}"))
-    and card.codes[..].map(code => letter_for(screen, code)) == ["L", "M", "R"]
-}
-
 test "a key answers just when the whole tray is in sight" (steps: List<Step>) {
   card = with_long_codes
-  var screen = rig(:counted(card), (80, 24), card), seen = screen.press("")
+  var screen = Rig.with_tray(:counted(card), (80, 24), card), seen = screen.press("")
   for step in steps {
     match step {
       :resize(columns, rows) => {
@@ -281,7 +189,7 @@ test "a key answers just when the whole tray is in sight" (steps: List<Step>) {
 }
 
 test "a window that's too small says so, and then brings back the same tray with no thanks" {
-  var screen = rig(:counted(second))
+  var screen = Rig.with_tray(:counted(second))
   _ = screen.press("l")
   expect screen.press("", after: 1s).contains("Tray 2")
 
@@ -297,44 +205,18 @@ test "a window that's too small says so, and then brings back the same tray with
 
 test "the codes are whole in any window that takes an answer, above any warning" {
   size = each((30, 8), (30, 9), (30, 24), (47, 8), (48, 19), (48, 20), (200, 8))
-  var screen = rig(:save_failed("{each(FsError.all)}"), size, with_long_codes)
+  var screen = Rig.with_tray(:save_failed("{each(FsError.all)}"), size, with_long_codes)
   expect shows_whole(screen.press("l"), with_long_codes)
 }
 
 test "Q closes a window that's too small" {
-  var screen = rig(:counted(second), (5, 2))
+  var screen = Rig.with_tray(:counted(second), (5, 2))
   _ = screen.press("q")
   expect screen.session.has_quit()
 }
 
-const trio: Names = ["Chen", "Asha", "Ben"]
-const held = Card { ..first, holder: "Asha" }
-
-fn just_listed(reply: Reply, size: (Int, Int) = (80, 24), names: Names = trio) -> Rig {
-  session = ui.Session.new(size)
-  var screen = Rig { booth: Booth.for_panel(names), session, outcome: :counted(second), reply }
-  _ = screen.press("")
-  screen
-}
-
-// Returns a panel's screen, whose list has been up for a second.
-fn listing(reply: Reply, size: (Int, Int) = (80, 24), names: Names = trio) -> Rig {
-  var screen = just_listed(reply, size, names)
-  _ = screen.press("", after: 1s)
-  screen
-}
-
-// Returns a panel's screen, on which Asha's tray has come up.
-fn serving(outcome: Outcome, size: (Int, Int) = (80, 24), card: Card = held) -> Rig {
-  var screen = listing(:offered(:tray(card)), size)
-  screen.outcome = outcome
-  _ = screen.press("{down}\r")
-  _ = screen.press("", after: 1s)
-  screen
-}
-
 test "a panel's screen lists the names in order, and L, M and R answer nothing there" {
-  var screen = listing(:offered(:tray(held)), each((80, 24), (30, 8)))
+  var screen = Rig.with_list(:offered(:tray(held)), each((80, 24), (30, 8)))
   expect as_one_line(screen.press("lmrLMR\x1b", after: 2s))
     .contains("Who is tasting? Chen Asha Ben")
   expect screen.submitted.is_empty() and screen.chosen.is_empty()
@@ -343,7 +225,7 @@ test "a panel's screen lists the names in order, and L, M and R answer nothing t
 test "Enter chooses the name that's picked out, which is always in sight" {
   names = Names.of(List.filled_by(40, number => "Taster {number}")) else panic("they all differ")
   reply: Reply = each(:offered(:refused(:had_share)), :save_failed("{each(FsError.all)}"))
-  var screen = listing(reply, each((80, 24), (48, 20), (30, 8)), names)
+  var screen = Rig.with_list(reply, each((80, 24), (48, 20), (30, 8)), names)
   for (keys, name) in [("", "Taster 0"), (down.repeat(39), "Taster 39"), (up, "Taster 38")] {
     _ = screen.press(keys)
     for _ in 0..2 {
@@ -355,7 +237,7 @@ test "Enter chooses the name that's picked out, which is always in sight" {
 }
 
 test "a chosen tray comes up after the quiet second, with its holder's name" {
-  var screen = listing(:offered(:tray(held)))
+  var screen = Rig.with_list(:offered(:tray(held)))
   expect screen.press("{down}\r\r").contains("A tray is coming up.") and screen.chosen == ["Asha"]
   expect not screen.press("l", after: 900ms).contains("Tray")
   expect not screen.press("", after: 900ms).contains("Tray")
@@ -367,7 +249,7 @@ test "the longest name is shown whole with its tray, above any warning" {
   (name, narrowest) = each(("W".repeat(20), 30), ("茶".repeat(20), 44))
   card = Card { ..with_long_codes, holder: name }
   var screen =
-    serving(:save_failed("the disk is full"), each((narrowest, 8), (48, 20), (80, 24)), card)
+    Rig.with_tray(:save_failed("the disk is full"), each((narrowest, 8), (48, 20), (80, 24)), card)
   for shown in [screen.press(""), screen.press("l")] {
     expect shows_whole(shown, card) and shown.contains(name)
   }
@@ -381,14 +263,14 @@ test "a taster who gets no tray is told why, and stays on the list" {
     (Reply.offered(:refused(:none_free)), "No tray is free"),
     (Reply.save_failed("the disk is full"), "the disk is full. Fetch the organizer."),
   )
-  var screen = listing(reply, each((80, 24), (30, 8)))
+  var screen = Rig.with_list(reply, each((80, 24), (30, 8)))
   shown = as_one_line(screen.press("\r"))
   expect shown.contains(reason) and shown.contains("Who is tasting?")
   expect not as_one_line(screen.press(down)).contains(reason)
 }
 
 test "after an answer, a panel's screen thanks the taster and returns to the list" {
-  var screen = serving(:counted(each(second, none)), each((80, 24), (30, 8)))
+  var screen = Rig.with_tray(:counted(each(second, none)), each((80, 24), (30, 8)), held)
   shown = screen.press("mm")
   expect shown.contains("Thank you") and shown.contains("Who is tasting?")
   expect screen.press("l", after: 5s) == shown and screen.submitted == [(1, :middle)]
@@ -405,9 +287,9 @@ test "no run of keys takes a tray as the list opens or after a cup, without Up o
     :file_changed,
     :save_failed("the disk is full"),
   )
-  var screen = just_listed(:offered(:tray(held)))
+  var screen = Rig.new(Booth.for_panel(trio))
   if outcome is some(result) {
-    screen = serving(result)
+    screen = Rig.with_tray(result, card: held)
     screen.chosen = []
     _ = screen.press("m")
   }
@@ -426,7 +308,7 @@ test "no run of keys takes a tray as the list opens or after a cup, without Up o
 }
 
 test "Enter works at once after Up or Down, even at the end of the list, or after Esc" {
-  var screen = just_listed(:offered(:tray(held)))
+  var screen = Rig.new(Booth.for_panel(trio))
   _ = screen.press(each("{up}\r", "{down}\r", "{up}lmr\r"))
   _ = screen.press("\x1b", after: each(0s, 2s))
   _ = screen.press("\r")
@@ -435,7 +317,7 @@ test "Enter works at once after Up or Down, even at the end of the list, or afte
 
 test "the list's second is a full one, not counting any before a freeze" {
   (freeze, after, does_choose) = each((0s, 0s, false), (100ms, 0s, true), (1h, 900ms, false))
-  var screen = just_listed(:offered(:tray(held)))
+  var screen = Rig.new(Booth.for_panel(trio))
   _ = screen.press("", after: 900ms)
   screen.freeze(freeze)
   _ = screen.press("\r", after)
@@ -443,15 +325,15 @@ test "the list's second is a full one, not counting any before a freeze" {
 }
 
 test "a key that wasn't counted gets no thanks on the list" {
-  var screen = serving(:not_counted(second), each((80, 24), (30, 8)))
+  var screen = Rig.with_tray(:not_counted(second), each((80, 24), (30, 8)), held)
   shown = screen.press("m")
   expect shown.contains("wasn't counted") and shown.contains("Who is tasting?")
   expect not shown.contains("Thank you")
 }
 
 test "after the end, a name or a cup brings the usual closing screen" {
-  var unnamed = rig(:counted(none)), late = serving(:not_counted(none))
-  var screen = listing(:offered(:over))
+  var unnamed = Rig.with_tray(:counted(none)), late = Rig.with_tray(:not_counted(none), card: held)
+  var screen = Rig.with_list(:offered(:over))
   expect screen.press("\r") == unnamed.press("l")
 
   shown = late.press("l")
@@ -460,33 +342,20 @@ test "after the end, a name or a cup brings the usual closing screen" {
 }
 
 test "Esc leaves a panel's tray for the list, even before it has come up" {
-  var screen = listing(:offered(:tray(held)))
+  var screen = Rig.with_list(:offered(:tray(held)))
   _ = screen.press("\r")
   expect screen.press("\x1b", after: each(500ms, 2s)).contains("Who is tasting?")
   expect screen.press("l", after: 2s).contains("Who is tasting?") and screen.submitted.is_empty()
 }
 
 test "with no panel, Esc does nothing" {
-  var screen = rig(:counted(second))
+  var screen = Rig.with_tray(:counted(second))
   expect screen.press("") == screen.press("\x1b")
 }
 
 test "no name is chosen in a window that's too small" {
-  var screen = listing(:offered(:tray(held)), (29, 24))
+  var screen = Rig.with_list(:offered(:tray(held)), (29, 24))
   expect screen.press("{down}\r").trim() == "Make this window larger." and screen.chosen.is_empty()
-}
-
-// Returns a screen whose tray has been keyed with that outcome, and is still up.
-fn warned(outcome: Outcome, card: Card) -> Rig {
-  var screen = if card.holder is none {
-    rig(outcome, card: card)
-  } else {
-    serving(outcome, card: card)
-  }
-
-  _ = screen.press("l")
-  screen.submitted = []
-  screen
 }
 
 // Few generated texts would take more than a row, so a reason is one that's repeated.
@@ -502,7 +371,9 @@ test "whatever the warning, a key answers just when the whole tray and its name 
 ) {
   name = "W".repeat(20)
   card = if has_holder { Card { ..with_long_codes, holder: name } } else { with_long_codes }
-  var screen = warned(:save_failed("it failed {phrase} ".repeat(repeats)), card)
+  var screen = Rig.with_tray(:save_failed("it failed {phrase} ".repeat(repeats)), card: card)
+  _ = screen.press("l")
+  screen.submitted = []
   for rows in reverse 6..=24 {
     screen.session.resize((columns, rows))
     shown = screen.press("")
@@ -525,7 +396,8 @@ test "a warning loses only its end, and only in the windows that README.md gives
   reasons = FsError.all.map(error => "{error}") + ["the comparison's file is damaged"]
   (reason, card) = (each(reasons), each(first, held))
   warning = without_spaces("May not be saved: {reason}. Fetch the organizer, then key it again.")
-  var screen = warned(:save_failed(reason), card)
+  var screen = Rig.with_tray(:save_failed(reason), card: card)
+  _ = screen.press("l")
   for columns in [30, 33, 38, 47, 48, 80] {
     for rows in 8..=24 {
       screen.session.resize((columns, rows))
