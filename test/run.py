@@ -18,6 +18,8 @@ PROGRAM = os.environ["PROGRAM"]
 # The numbers in these could be mistaken for a cup's code.
 ESCAPE_SEQUENCE = re.compile(rb"\x1b\[[0-?]*[ -/]*[@-~]?")
 
+UP, DOWN = "\x1b[A", "\x1b[B"
+
 
 def run(*arguments):
     return subprocess.run([PROGRAM, *arguments], check=True, capture_output=True, text=True).stdout
@@ -29,8 +31,26 @@ def read_sheet(file):
     return [(row[0::2], "".join(row[1::2])) for row in rows]
 
 
+def load(file):
+    with open(file) as saved:
+        return json.load(saved)
+
+
+def save(file, comparison):
+    with open(file, "w") as saved:
+        json.dump(comparison, saved)
+
+
 def odd_cup(order):
     return next(cup for cup in range(3) if order.count(order[cup]) == 1)
+
+
+def right_key(order):
+    return "lmr"[odd_cup(order)]
+
+
+def right_if_keyed_left(trays):
+    return sum(odd_cup(order) == 0 for _, order in trays)
 
 
 def check_csv(file, tasters):
@@ -71,6 +91,12 @@ class Screen:
                 shown += os.read(self.keyboard, 4096)
         assert b"drying" not in shown, shown
 
+    def pause_output(self):
+        termios.tcflow(self.terminal, termios.TCOOFF)
+
+    def resume_output(self):
+        termios.tcflow(self.terminal, termios.TCOON)
+
     def close(self):
         self.press("q")
         assert self.program.wait(30) == 0
@@ -82,93 +108,110 @@ def taste(file, trays):
     screen = Screen(file)
     for codes, order in trays:
         screen.wait_for(codes[2])
-        screen.press("lmr"[odd_cup(order)])
+        screen.press(right_key(order))
     screen.wait_for("over.")
     screen.close()
 
 
-run("new", "short.json")
-taste("short.json", read_sheet("short.json")[:7])
-assert run("report", "short.json").startswith("A difference was found.")
+def check_short_tasting(file):
+    """Seven right answers find a difference."""
+    run("new", file)
+    taste(file, read_sheet(file)[:7])
+    assert run("report", file).startswith("A difference was found.")
 
-# The terminal's output is paused before the first key, and then after the thanks for the second.
-run("new", "paused.json")
-trays = read_sheet("paused.json")
-screen = Screen("paused.json")
-screen.wait_for(trays[0][0][2])
-termios.tcflow(screen.terminal, termios.TCOOFF)
-screen.press("l")
-for (codes, _), key in zip(trays[1:], "mr"):
-    time.sleep(2)
+
+def check_paused_output(file):
+    """Output is paused before the first key, and then after the thanks for the second."""
+    run("new", file)
+    trays = read_sheet(file)
+    screen = Screen(file)
+    screen.wait_for(trays[0][0][2])
+    screen.pause_output()
     screen.press("l")
-    time.sleep(2)
-    termios.tcflow(screen.terminal, termios.TCOON)
-    screen.wait_for(codes[2])
-    screen.press(key)
-    screen.wait_for("Thank")
-    termios.tcflow(screen.terminal, termios.TCOOFF)
-termios.tcflow(screen.terminal, termios.TCOON)
-screen.close()
-with open("paused.json") as file:
-    assert json.load(file)["answers"] == ["left", "middle", "right"]
-
-# So faint a difference can't be settled, and every tray is served.
-run("new", "long.json", "--trays", "3000", "--noticing", "0.1")
-trays = read_sheet("long.json")
-assert len(trays) == 3000 and len({code for codes, _ in trays for code in codes}) == 9000
-assert all(len({order for _, order in trays[at:at + 6]}) == 6 for at in range(0, 3000, 6))
-
-with open("long.json") as file:
-    saved = json.load(file)
-saved["answers"] = ["left"] * 2998
-with open("long.json", "w") as file:
-    json.dump(saved, file)
-
-taste("long.json", trays[2998:])
-report = run("report", "long.json")
-right = sum(odd_cup(order) == 0 for _, order in trays[:2998]) + 2
-assert report.startswith("More tasting is needed.\n") and f"{right} of 3000" in report
-check_csv("long.json", [""] * 3000)
-
-# The largest panel takes the last 40 trays of the longest comparison, on 40 screens.
-names = [f"Taster number {number:06}" for number in range(40)]
-run("new", "panel.json", "--trays", "3000", "--noticing", "0.1", "--panel", ",".join(names),
-    "--each", "75")
-trays = read_sheet("panel.json")
-with open("panel.json") as file:
-    saved = json.load(file)
-saved["answers"] = ["left"] * 2960
-saved["turns"][:2960] = [{"answered": [names[tray % 40], "left"]} for tray in range(2960)]
-with open("panel.json", "w") as file:
-    json.dump(saved, file)
-
-screens = [Screen("panel.json") for _ in names]
-for screen in screens:
-    screen.wait_for("tasting")
-for place, screen in enumerate(screens):
-    screen.press("\x1b[A" + "\x1b[B" * place + "\r")
-    screen.wait_for("coming")
-assert f"{names[39]} has answered 74 trays, and holds tray 3000." in run("report", "panel.json")
-assert run("report", "panel.json", "--csv").count(",,,\n") == 2960
-assert run("release", "panel.json", names[39].upper()).startswith("Tray 3000 is free.")
-
-for screen, (codes, _) in zip(screens, trays[2960:]):
-    screen.wait_for(codes[2])
-screens[39].press("l")
-screens[39].wait_for("counted")
-screens[39].press("\x1b[B\r")
-screens[39].wait_for(trays[2999][0][2])
-
-# The answers come in backward, so all 40 are weighed at the last key.
-for screen, (_, order) in reversed(list(zip(screens, trays[2960:]))):
-    screen.press("lmr"[odd_cup(order)])
-    screen.wait_for("Thank")
-for screen in screens:
+    for (codes, _), key in zip(trays[1:], "mr"):
+        time.sleep(2)
+        screen.press("l")
+        time.sleep(2)
+        screen.resume_output()
+        screen.wait_for(codes[2])
+        screen.press(key)
+        screen.wait_for("Thank")
+        screen.pause_output()
+    screen.resume_output()
     screen.close()
+    assert load(file)["answers"] == ["left", "middle", "right"]
 
-report = run("report", "panel.json")
-assert report.startswith("More tasting is needed.\n")
-for place, name in enumerate(names):
-    right = sum(odd_cup(order) == 0 for _, order in trays[place:2960:40]) + 1
-    assert f"\n{name}: {right} of 75\n" in report
-check_csv("panel.json", names * 75)
+
+def prepare_longest(file, *options):
+    """Returns the sheet's trays. So faint a difference can't be settled, and all are served."""
+    run("new", file, "--trays", "3000", "--noticing", "0.1", *options)
+    return read_sheet(file)
+
+
+def check_longest_tasting(file):
+    """The last two of 3,000 trays are tasted."""
+    trays = prepare_longest(file)
+    assert len(trays) == 3000 and len({code for codes, _ in trays for code in codes}) == 9000
+    assert all(len({order for _, order in trays[at:at + 6]}) == 6 for at in range(0, 3000, 6))
+
+    save(file, {**load(file), "answers": ["left"] * 2998})
+    taste(file, trays[2998:])
+    report = run("report", file)
+    right = right_if_keyed_left(trays[:2998]) + 2
+    assert report.startswith("More tasting is needed.\n") and f"{right} of 3000" in report
+    check_csv(file, [""] * 3000)
+
+
+def take_trays(file, names):
+    """Returns a screen for each name, on which it has been chosen, in the panel's order."""
+    screens = [Screen(file) for _ in names]
+    for screen in screens:
+        screen.wait_for("tasting")
+    for place, screen in enumerate(screens):
+        screen.press(UP + DOWN * place + "\r")
+        screen.wait_for("coming")
+    return screens
+
+
+def check_largest_panel(file):
+    """The largest panel takes the last 40 of 3,000 trays, on 40 screens."""
+    names = [f"Taster number {number:06}" for number in range(40)]
+    trays = prepare_longest(file, "--panel", ",".join(names), "--each", "75")
+    comparison = load(file)
+    comparison["answers"] = ["left"] * 2960
+    comparison["turns"][:2960] = [{"answered": [names[tray % 40], "left"]} for tray in range(2960)]
+    save(file, comparison)
+
+    screens = take_trays(file, names)
+    assert f"{names[39]} has answered 74 trays, and holds tray 3000." in run("report", file)
+    assert run("report", file, "--csv").count(",,,\n") == 2960
+
+    # The last taster's tray is released, so their key doesn't count until they take it again.
+    assert run("release", file, names[39].upper()).startswith("Tray 3000 is free.")
+    for screen, (codes, _) in zip(screens, trays[2960:]):
+        screen.wait_for(codes[2])
+    screens[39].press("l")
+    screens[39].wait_for("counted")
+    screens[39].press(DOWN + "\r")
+    screens[39].wait_for(trays[2999][0][2])
+
+    # The answers come in backward, so all 40 are weighed at the last key.
+    for screen, (_, order) in reversed(list(zip(screens, trays[2960:]))):
+        screen.press(right_key(order))
+        screen.wait_for("Thank")
+    for screen in screens:
+        screen.close()
+
+    report = run("report", file)
+    assert report.startswith("More tasting is needed.\n")
+    for place, name in enumerate(names):
+        right = right_if_keyed_left(trays[place:2960:40]) + 1
+        assert f"\n{name}: {right} of 75\n" in report
+    check_csv(file, names * 75)
+
+
+if __name__ == "__main__":
+    check_short_tasting("short.json")
+    check_paused_output("paused.json")
+    check_longest_tasting("long.json")
+    check_largest_panel("panel.json")
