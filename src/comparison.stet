@@ -128,6 +128,19 @@ fn finding_from(plan: Plan, evidence: Evidence) -> Finding? {
   }
 }
 
+// Returns what the evidence came to after each answer that has been weighed, for showing.
+pub fn Comparison.running_ratios(self) -> List<F64> {
+  claim result.size == @answers.size
+
+  var ratios = List<F64>(), evidence = Evidence.new(@plan.limits)
+  for tray, keyed in @answers {
+    evidence = evidence.after(@plan.lineup.orders[tray].is_right(keyed))
+    ratios.push(evidence.ratio())
+  }
+
+  ratios
+}
+
 // Returns the first tray that's waiting for an answer, or none if the comparison has ended.
 pub fn Comparison.next_card(self) -> Card? {
   claim (result is none) == (finding_after(@plan, @answers) is not none)
@@ -214,7 +227,7 @@ pub spec fn changes_turn(was: Comparison, now: Comparison, tray: Int, turn: Turn
 
 // Scores the cup against the first tray that hasn't been weighed.
 fn weigh(plan: Plan, cup: Cup, edit answers: List<Cup>, edit evidence: Evidence) {
-  evidence = evidence.after(cup == plan.lineup.orders[answers.size].odd_cup)
+  evidence = evidence.after(plan.lineup.orders[answers.size].is_right(cup))
   answers.push(cup)
 }
 

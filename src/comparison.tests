@@ -14,6 +14,11 @@ test "it stops at the tray count, where a limit still counts" {
   expect tasted(prepared(7), "+++++++").finding() == :difference
 }
 
+test "the running evidence has a ratio for each weighed answer" {
+  expect prepared(6).running_ratios().is_empty()
+  expect tasted(prepared(6, 1, doubling), "-+++").running_ratios() == [0.5, 1.0, 2.0, 4.0]
+}
+
 test "a tray takes one answer, and only in its turn" {
   var open = prepared(6)
   lineup = open.plan.lineup

@@ -1,6 +1,6 @@
 // The report, for the researchers.
 import ./comparison { Comparison, Finding, Plan }
-import ./evidence { Evidence, Limit, wald_limit }
+import ./evidence { Limit, Limits, wald_limit }
 import ./panel { TasterName }
 import ./rota { Rota }
 import ./sheet { plan_summary }
@@ -120,7 +120,7 @@ fn scores(comparison: Comparison, rota: Rota) -> Text {
     var right = 0, weighed = 0
     for tray, keyed in comparison.answers {
       if rota.turns[tray].taster() != taster { continue }
-      right += Int(keyed == comparison.plan.lineup.orders[tray].odd_cup)
+      right += Int(comparison.plan.lineup.orders[tray].is_right(keyed))
       weighed += 1
     }
 
@@ -134,15 +134,16 @@ const answer_columns = "Tray  Order   Odd  Keyed  Answer"
 
 // Names come last on a line, where their widths can't upset the columns.
 fn tray_log(comparison: Comparison) -> Text {
-  lineup = comparison.plan.lineup
+  (lineup, limits) = (comparison.plan.lineup, comparison.plan.limits)
   var log = "{answer_columns}  Evidence  alike{"different".pad_start(chart_width - 3)}"
   log.add(if comparison.rota is none { "\n" } else { "  Taster\n" })
 
-  var evidence = Evidence.new(comparison.plan.limits)
+  ratios = comparison.running_ratios()
   for tray, keyed in comparison.answers {
-    evidence = evidence.after(keyed == lineup.orders[tray].odd_cup)
+    // A comparison stops at a limit, so only its last answer can have reached one.
+    reached = if tray == ratios.size - 1 { comparison.evidence.limit_reached() } else { none }
     log.add(answer_cells(lineup, tray, keyed))
-    log.add("{evidence.ratio().to_fixed(3).pad_start(10)}  {chart_row(evidence)}")
+    log.add("{ratios[tray].to_fixed(3).pad_start(10)}  {chart_row(limits, ratios[tray], reached)}")
     if comparison.rota?.turns[tray].taster() is some(taster) { log.add("  {taster}") }
     log.add("\n")
   }
@@ -168,18 +169,18 @@ fn answer_cells(lineup: Lineup, tray: Size, keyed: Cup) -> Text {
     + order.name.upper_ascii().pad_start(7)
     + "{lineup.code(tray, order.odd_cup)}".pad_start(6)
     + "{lineup.code(tray, keyed)}".pad_start(7)
-    + (if keyed == order.odd_cup { "right" } else { "wrong" }).pad_start(8)
+    + (if order.is_right(keyed) { "right" } else { "wrong" }).pad_start(8)
 }
 
 // Marks the evidence between its limits, on a log scale. It's on a limit only if it has reached it.
-fn chart_row(evidence: Evidence) -> Text {
+fn chart_row(limits: Limits, ratio: F64, reached: Limit?) -> Text {
   blank = " ".repeat(chart_width)
-  match evidence.limit_reached() {
+  match reached {
     some(:lower) => "*{blank}|"
     some(:upper) => "|{blank}*"
     none => {
-      (low, high) = (evidence.limits.lower_ratio().ln(), evidence.limits.upper_ratio().ln())
-      share = (evidence.ratio().ln() - low) / (high - low)
+      (low, high) = (limits.lower_ratio().ln(), limits.upper_ratio().ln())
+      share = (ratio.ln() - low) / (high - low)
       column = (share * F64(chart_width)).to_int_clamped(0, chart_width - 1)
       "|{blank[..column]}*{blank[column + 1..]}|"
     }

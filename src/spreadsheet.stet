@@ -1,6 +1,5 @@
 // The answers as CSV, for the estate's spreadsheet.
 import ./comparison { Comparison, Plan }
-import ./evidence { Evidence }
 import ./panel { TasterName }
 import ./trays { Cup }
 
@@ -38,8 +37,9 @@ fn rows_of(comparison: Comparison) -> List<Row> {
   }
 
   is_open = comparison.finding() is none
-  var rows = List<Row>(), evidence = Evidence.new(comparison.plan.limits)
-  for tray, order in comparison.plan.lineup.orders {
+  ratios = if is_open { List<F64>() } else { comparison.running_ratios() }
+  var rows = List<Row>()
+  for tray in 0..comparison.plan.lineup.size() {
     invariant rows.map(row => row.tray) == answered_trays(comparison, tray)
     invariant every row in rows { is_as_saved(row, comparison) }
 
@@ -48,11 +48,9 @@ fn rows_of(comparison: Comparison) -> List<Row> {
     if is_open {
       // As in the usual report, the score is withheld. The keyed cup would give it away.
       rows.push(Row { tray, taster })
-    } else if tray < comparison.answers.size {
-      evidence = evidence.after(keyed == order.odd_cup)
-      rows.push(Row { tray, taster, keyed, evidence: evidence.ratio() })
     } else {
-      rows.push(Row { tray, taster, keyed })
+      // An unweighed answer has no ratio.
+      rows.push(Row { tray, taster, keyed, evidence: ratios.get(tray) })
     }
   }
 
@@ -122,7 +120,7 @@ fn cells_for(plan: Plan, row: Row) -> List<Text> {
     if order.tea_in(order.odd_cup) is :a { plan.tea_a } else { plan.tea_b },
     "{plan.lineup.code(row.tray, order.odd_cup)}",
     row.keyed.map(cup => "{plan.lineup.code(row.tray, cup)}") else "",
-    row.keyed.map(cup => if cup == order.odd_cup { "right" } else { "wrong" }) else "",
+    row.keyed.map(cup => if order.is_right(cup) { "right" } else { "wrong" }) else "",
     row.evidence?.to_fixed(3) else "",
   ]
 }

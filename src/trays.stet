@@ -32,6 +32,9 @@ pub table Order | teas: [Tea; 3] | odd_cup: Cup {
 
 pub fn Order.tea_in(self, cup: Cup) -> Tea { @teas[Int(cup)] }
 
+// Whether keying this cup is the right answer.
+pub fn Order.is_right(self, keyed: Cup) -> Bool { keyed == @odd_cup }
+
 // The cup that's scored as odd is the only one whose tea is poured just once.
 claim every order: Order {
   every cup: Cup {
