@@ -3,7 +3,7 @@
 import ./keyboard { Keyboard }
 import ./panel { Names, TasterName }
 import ./rota { Offer, Refusal }
-import ./trays { Card, Cup }
+import ./trays { Card, Cup, Receipt }
 
 // The next tray waits until all keys have been left alone this long, so that a word, or a key
 // that's held or pressed twice, can't answer or take a tray that nobody meant to. It's longer than
@@ -16,13 +16,9 @@ pub const tick_period = 100ms
 // A longer gap between ticks means that the program stood still, and may have keys yet to read.
 const max_tick_gap = 300ms
 
-// What became of an answer. `next` is the first tray that's waiting, or none if the tasting is
-// over. A save that fails at its last step leaves the answer in the file, where it counts.
-pub type Outcome =
-  | counted(next: Card?)
-  | not_counted(next: Card?)
-  | file_changed
-  | save_failed(reason: Text)
+// What became of an answer. A save that fails at its last step leaves the answer in the file, where
+// it counts.
+pub type Outcome = recorded(Receipt) | file_changed | save_failed(reason: Text)
 
 // What came of choosing a name.
 pub type Reply = offered(Offer) | save_failed(reason: Text)
@@ -163,9 +159,9 @@ pub fn Booth.key_cup(edit self, cup: Cup, submit: fn(Card, Cup) -> Outcome) {
   // end brings the closing screen.
   claim every send returned outcome {
     match outcome {
-      :counted(next) => @warning.is_empty()
+      :recorded(Receipt { was_counted: true, next }) => @warning.is_empty()
         and if @names is none { is_waiting_for(@stage, next) } else { @stage is :choosing }
-      :not_counted(next) => not @warning.is_empty()
+      :recorded(Receipt { was_counted: false, next }) => not @warning.is_empty()
         and if @names is none or next is none {
           is_waiting_for(@stage, next)
         } else {
@@ -199,20 +195,21 @@ spec fn is_waiting_for(stage: Stage, next: Card?) -> Bool {
 
 fn Booth.receive(edit self, outcome: Outcome) {
   match outcome {
-    :counted(_) if @names is not none => (@stage, @warning, @has_served) = (:choosing, "", true)
-    :counted(next) => {
+    :recorded(Receipt { was_counted: true, .. }) if @names is not none =>
+      (@stage, @warning, @has_served) = (:choosing, "", true)
+    :recorded(Receipt { was_counted: true, next }) => {
       @warning = ""
       @move_on(next)
     }
-    :not_counted(some(_)) if @names is not none => {
+    :recorded(Receipt { next: some(_), .. }) if @names is not none => {
       @warning = "That key wasn't counted: the tray had been answered or released."
       (@stage, @has_served) = (:choosing, false)
     }
-    :not_counted(none) if @names is not none => {
+    :recorded(_) if @names is not none => {
       @warning = "The tasting had ended, so that key wasn't counted."
       @stage = :over
     }
-    :not_counted(next) => {
+    :recorded(Receipt { next, .. }) => {
       @warning = "The last tray had been answered already, so that key wasn't counted."
       @move_on(next)
     }

@@ -143,8 +143,19 @@ fn prepare(path: Path, setup: Setup) {
     """)
 }
 
-// The details could quote a tea or a serving order.
-const damage_warning = "the comparison's file is damaged"
+// Why a save failed, in words that a taster may see.
+data SaveFailed { reason: Text }
+
+fn with_reason<R, E>(save: fn() -> R fails io.Error | store.Damage | E) -> R fails SaveFailed | E {
+  save() catch e {
+    match e {
+      io.Error(problem) => fail SaveFailed { reason: "{problem.reason}" }
+      // The details could quote a tea or a serving order.
+      store.Damage(_) => fail SaveFailed { reason: "the comparison's file is damaged" }
+      else => fail e
+    }
+  }
+}
 
 // `plan` becomes that of the comparison that answers, in case the file has been prepared again.
 fn request(path: Path, taster: TasterName, edit plan: Frozen<Plan>) -> Reply {
@@ -158,11 +169,8 @@ fn request(path: Path, taster: TasterName, edit plan: Frozen<Plan>) -> Reply {
     :save_failed(_) => store.hand_out failed _
   }
 
-  handout = store.hand_out(path, taster) catch e {
-    return :save_failed(match e {
-      io.Error(problem) => "{problem.reason}"
-      store.Damage(_) => damage_warning
-    })
+  handout = with_reason(() => store.hand_out(path, taster)) catch e {
+    return :save_failed(e.reason)
   }
 
   plan = Frozen.of(handout.plan)
@@ -178,22 +186,19 @@ fn submit(path: Path, plan: Plan, tasted: Card, cup: Cup) -> Outcome {
 
   // The screen hears that an answer counted only once it's saved, and nothing of how it scored.
   claim match result {
-    :counted(next) => last store.record returned saved and saved.was_counted and saved.next == next
-    :not_counted(next) =>
-      last store.record returned saved and not saved.was_counted and saved.next == next
+    :recorded(receipt) => last store.record returned saved and saved == receipt
     :file_changed => store.record failed store.FileChanged {}
     :save_failed(_) => store.record failed _
   }
 
-  receipt = store.record(path, plan, tasted, cup) catch e {
+  receipt = with_reason(() => store.record(path, plan, tasted, cup)) catch e {
     return match e {
-      io.Error(problem) => :save_failed("{problem.reason}")
-      store.Damage(_) => :save_failed(damage_warning)
+      SaveFailed(failure) => :save_failed(failure.reason)
       store.FileChanged(_) => :file_changed
     }
   }
 
-  if receipt.was_counted { :counted(receipt.next) } else { :not_counted(receipt.next) }
+  :recorded(receipt)
 }
 
 // The screen, and the plan that its tray was served from, which the screen is never given.

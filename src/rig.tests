@@ -7,7 +7,7 @@ import ./booth { Booth, Outcome, Reply, tick_period }
 import ./keyboard { Keyboard }
 import ./panel { Names }
 import ./screen_text { down }
-import ./trays { Card, Code, Cup }
+import ./trays { Card, Code, Cup, Receipt }
 import ./view { show }
 
 pub const first = Card { number: 1, codes: [472, 815, 203] }
@@ -17,11 +17,14 @@ pub const with_long_codes = Card { number: 3000, codes: [9051, 1207, 4863] }
 pub const trio: Names = ["Chen", "Asha", "Ben"]
 pub const held = Card { ..first, holder: "Asha" }
 
+pub fn counted(next: Card?) -> Outcome { :recorded(Receipt { was_counted: true, next }) }
+pub fn not_counted(next: Card?) -> Outcome { :recorded(Receipt { was_counted: false, next }) }
+
 // Every answer has the same outcome, and every name that's chosen has the same reply.
 pub data Rig {
   booth: Booth,
   session: ui.Session,
-  outcome: Outcome = :counted(second),
+  outcome: Outcome = counted(second),
   submitted: List<(Int, Cup)> = [],
   reply: Reply = :offered(:tray(held)),
   chosen: List<Text> = [],

@@ -5,7 +5,7 @@ import json { Json }
 import ./comparison { Comparison, Plan, adds_answer, can_release, makes_offer, releases }
 import ./panel { TasterName }
 import ./rota { Offer, Turn }
-import ./trays { Card, Cup }
+import ./trays { Card, Cup, Receipt }
 
 // With a panel, `answers` repeats those of `turns` that have been weighed.
 data Saved { plan: Plan, answers: List<Cup>, turns: List<Turn>? = none }
@@ -136,9 +136,6 @@ fn ask<R: Copy + Owned, E>(
 
   decide(contents)
 }
-
-// What became of an answer, and the first tray that's waiting now, if any.
-pub data Receipt { was_counted: Bool, next: Card? }
 
 // The file holds another comparison than the one that served a tray, or an older copy of it.
 pub data FileChanged {}

@@ -137,6 +137,10 @@ pub fn Lineup.code(self, tray: Size, cup: Cup) -> Code {
 // All that a taster may know about a tray. Its number counts from 1. Only a panel's has a holder.
 pub data Card { number: Int, codes: [Code; 3], holder: TasterName? = none }
 
+// All that a taster may know about their answer. `next` is the first tray that's waiting now, or
+// none if the tasting is over.
+pub data Receipt { was_counted: Bool, next: Card? }
+
 pub fn Lineup.card(self, tray: Size) -> Card {
   require tray < @orders.size
   claim result.number == tray + 1 and result.holder is none

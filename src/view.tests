@@ -2,14 +2,15 @@ import system { FsError }
 import extra/tui
 import ./keyboard { Backlog }
 import ./panel { Names }
-import ./rig { Rig, first, held, letter_for, second, shows_whole, trio, with_long_codes }
+import ./rig {
+  Rig, counted, first, held, letter_for, not_counted, second, shows_whole, trio, with_long_codes,
+}
 import ./screen_text { as_one_line, down, file_has_changed, up }
 
 with Keyboard = Backlog.new()
 
 test "the screen shows the tray's codes in order, however little room it has" {
-  var screen =
-    Rig.with_tray(:counted(second), each((80, 24), (48, 20), (48, 18), (47, 18), (30, 8)))
+  var screen = Rig.with_tray(counted(second), each((80, 24), (48, 20), (48, 18), (47, 18), (30, 8)))
   words = screen.press("").words().list()
   expect words.filter(word => word.to_int() is not none) == ["1", "472", "815", "203"]
 }
@@ -18,7 +19,7 @@ test "the letter that's shown with a cup's code chooses that cup" {
   size = each((80, 24), (81, 25), (48, 20), (47, 20), (48, 19), (30, 8))
   card = each(first, with_long_codes)
   (place, cup, letter) = each((0, Cup.left, "L"), (1, Cup.middle, "M"), (2, Cup.right, "R"))
-  var screen = Rig.with_tray(:counted(second), size, card)
+  var screen = Rig.with_tray(counted(second), size, card)
   expect letter_for(screen.press(""), card.codes[place]) == letter
 
   _ = screen.press(each(letter, letter.lower_ascii()))
@@ -27,7 +28,7 @@ test "the letter that's shown with a cup's code chooses that cup" {
 
 test "no cup's code or letter stands out from the others" {
   labels = each(["472", "815", "203"], [" L", " M", " R"])
-  var screen = Rig.with_tray(:counted(second), each((80, 24), (30, 8)))
+  var screen = Rig.with_tray(counted(second), each((80, 24), (30, 8)))
   runs = screen.draw().runs().flat_map(line => line).filter(run => not run.text.contains("Press"))
   styles = labels.filter_map(label => runs.first_where(run => run.text.contains(label))?.style)
   expect styles.size == 3 and styles[0] == styles[1] and styles[1] == styles[2]
@@ -35,26 +36,26 @@ test "no cup's code or letter stands out from the others" {
 
 test "one key answers, and the next tray comes up" {
   (key, cup) = each(("l", Cup.left), ("m", Cup.middle), ("r", Cup.right), ("L", Cup.left))
-  var screen = Rig.with_tray(:counted(second))
+  var screen = Rig.with_tray(counted(second))
   expect screen.press(key).contains("Thank you") and screen.submitted == [(1, cup)]
   expect screen.press("", after: 1s).contains("650")
 }
 
 test "typing a code, or any other key, doesn't answer" {
-  var screen = Rig.with_tray(:counted(second))
+  var screen = Rig.with_tray(counted(second))
   expect screen.press("1234567890 abc\r\t\x1b[C\x1b[200~lmr\x1b[201~").contains("Tray 1")
   expect screen.submitted.is_empty()
 }
 
 test "a key that's held or pressed twice answers one tray" {
-  var screen = Rig.with_tray(:counted(second))
+  var screen = Rig.with_tray(counted(second))
   _ = screen.press("ll")
   for _ in 0..10 { expect not screen.press("l", after: 700ms).contains("Tray") }
   expect screen.press("", after: 1s).contains("Tray 2") and screen.submitted == [(1, :left)]
 }
 
 test "the next tray comes up after a full second, not counting any before a freeze" {
-  var screen = Rig.with_tray(:counted(second))
+  var screen = Rig.with_tray(counted(second))
   _ = screen.press("l")
   if each(false, true) {
     _ = screen.press("", after: 900ms)
@@ -94,7 +95,7 @@ fn Rig.strike(edit self, stroke: Stroke, pause: ShortPause) -> Text {
 test "no run of keys answers a second tray, which comes up a second after the last" (
   strokes: List<(Stroke, ShortPause)>,
 ) {
-  var screen = Rig.with_tray(:counted(second))
+  var screen = Rig.with_tray(counted(second))
   _ = screen.press("m")
   for (stroke, pause) in strokes {
     expect not screen.strike(stroke, pause).contains("Tray")
@@ -121,7 +122,7 @@ test "an answer that isn't saved keeps its tray, and can be keyed again" {
   expect refused.contains("Tray 1") and refused.contains("May not be saved: the disk is full")
   expect not refused.contains("Thank you")
 
-  screen.outcome = :counted(second)
+  screen.outcome = counted(second)
   expect not screen.press("m").contains("May not be saved")
   expect screen.submitted == [(1, :middle), (1, :middle)]
 }
@@ -140,13 +141,13 @@ test "a taster is told if the file has changed, in any window, and the tray stay
 }
 
 test "a taster is told if the tray had been answered already" {
-  var screen = Rig.with_tray(:not_counted(second))
+  var screen = Rig.with_tray(not_counted(second))
   expect screen.press("r").contains("wasn't counted")
   expect screen.press("", after: 1s).contains("wasn't counted")
 }
 
 test "once it's over, only Q does anything" {
-  var screen = Rig.with_tray(:counted(none))
+  var screen = Rig.with_tray(counted(none))
   _ = screen.press("r")
   expect screen.press("lmr", after: 5s).contains("over") and screen.submitted.size == 1
   _ = screen.press("q")
@@ -165,7 +166,7 @@ type Ticks = Int where 1 <= it <= 15
 
 test "a key answers just when the whole tray is in sight" (steps: List<Step>) {
   card = with_long_codes
-  var screen = Rig.with_tray(:counted(card), (80, 24), card), seen = screen.press("")
+  var screen = Rig.with_tray(counted(card), (80, 24), card), seen = screen.press("")
   for step in steps {
     match step {
       :resize(columns, rows) => {
@@ -173,7 +174,7 @@ test "a key answers just when the whole tray is in sight" (steps: List<Step>) {
         seen = screen.press("")
       }
       :key(cup, was_saved) => {
-        screen.outcome = if was_saved { :counted(card) } else { :save_failed("the disk is full") }
+        screen.outcome = if was_saved { counted(card) } else { :save_failed("the disk is full") }
         expected = if shows_whole(seen, card) { [(card.number, cup)] } else { List<(Int, Cup)>() }
         seen = screen.press(["l", "m", "r"][Int(cup)])
         expect replace(edit screen.submitted, []) == expected
@@ -189,7 +190,7 @@ test "a key answers just when the whole tray is in sight" (steps: List<Step>) {
 }
 
 test "a window that's too small says so, and then brings back the same tray with no thanks" {
-  var screen = Rig.with_tray(:counted(second))
+  var screen = Rig.with_tray(counted(second))
   _ = screen.press("l")
   expect screen.press("", after: 1s).contains("Tray 2")
 
@@ -210,7 +211,7 @@ test "the codes are whole in any window that takes an answer, above any warning"
 }
 
 test "Q closes a window that's too small" {
-  var screen = Rig.with_tray(:counted(second), (5, 2))
+  var screen = Rig.with_tray(counted(second), (5, 2))
   _ = screen.press("q")
   expect screen.session.has_quit()
 }
@@ -270,7 +271,7 @@ test "a taster who gets no tray is told why, and stays on the list" {
 }
 
 test "after an answer, a panel's screen thanks the taster and returns to the list" {
-  var screen = Rig.with_tray(:counted(each(second, none)), each((80, 24), (30, 8)), held)
+  var screen = Rig.with_tray(counted(each(second, none)), each((80, 24), (30, 8)), held)
   shown = screen.press("mm")
   expect shown.contains("Thank you") and shown.contains("Who is tasting?")
   expect screen.press("l", after: 5s) == shown and screen.submitted == [(1, :middle)]
@@ -282,8 +283,8 @@ test "no run of keys takes a tray as the list opens or after a cup, without Up o
 ) {
   outcome: Outcome? = each(
     none,
-    :counted(second),
-    :not_counted(second),
+    counted(second),
+    not_counted(second),
     :file_changed,
     :save_failed("the disk is full"),
   )
@@ -325,14 +326,14 @@ test "the list's second is a full one, not counting any before a freeze" {
 }
 
 test "a key that wasn't counted gets no thanks on the list" {
-  var screen = Rig.with_tray(:not_counted(second), each((80, 24), (30, 8)), held)
+  var screen = Rig.with_tray(not_counted(second), each((80, 24), (30, 8)), held)
   shown = screen.press("m")
   expect shown.contains("wasn't counted") and shown.contains("Who is tasting?")
   expect not shown.contains("Thank you")
 }
 
 test "after the end, a name or a cup brings the usual closing screen" {
-  var unnamed = Rig.with_tray(:counted(none)), late = Rig.with_tray(:not_counted(none), card: held)
+  var unnamed = Rig.with_tray(counted(none)), late = Rig.with_tray(not_counted(none), card: held)
   var screen = Rig.with_list(:offered(:over))
   expect screen.press("\r") == unnamed.press("l")
 
@@ -349,7 +350,7 @@ test "Esc leaves a panel's tray for the list, even before it has come up" {
 }
 
 test "with no panel, Esc does nothing" {
-  var screen = Rig.with_tray(:counted(second))
+  var screen = Rig.with_tray(counted(second))
   expect screen.press("") == screen.press("\x1b")
 }
 
