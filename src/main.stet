@@ -201,8 +201,39 @@ fn submit(path: Path, plan: Plan, tasted: Card, cup: Cup) -> Outcome {
   :recorded(receipt)
 }
 
-// The screen, and the plan that its tray was served from, which the screen is never given.
+// The screen, and the plan that its tray was served from, which the screen is never given. The plan
+// is frozen because term_ui copies a Sitting for each event.
 type Sitting { booth: Booth, plan: Frozen<Plan> }
+
+// One pass of the screen, whose requests and answers go to the file at `path`.
+fn Sitting.show(edit self, path: Path) {
+  // One closure can't read the plan while the other may replace it, so answers use this copy. It's
+  // the right plan, since a pass can answer only the tray that was up when it began.
+  served_from = copy @plan
+  view.show(
+    edit @booth,
+    taster => {
+      claim request.calls.size == 1 and request(path, taster, _) returned result
+
+      request(path, taster, edit @plan)
+    },
+    (card, cup) => {
+      claim submit.calls.size == 1 and submit(path, served_from, card, cup) returned result
+
+      submit(path, served_from, card, cup)
+    },
+  )
+}
+
+// Runs the screen until it's closed. term_ui's calls of ScreenIo go to the Watcher, which passes
+// them on to the caller's ScreenIo, the real terminal.
+fn Sitting.run(edit self, path: Path) -> ui.Ending {
+  with Keyboard = Backlog.new(), ScreenIo = Watcher {} {
+    ui.run(edit self, ui.Options { uses_mouse: false }, (edit draft, edit provider) => {
+      with ui.View = edit provider { draft.show(path) }
+    })
+  }
+}
 
 // Each answer is saved as it's keyed, so there's nothing to save when the screen closes.
 fn taste(path: Path) -> u8 {
@@ -223,29 +254,10 @@ fn taste(path: Path) -> u8 {
     none => Booth.new(comparison.next_card())
   }
 
-  var state = Sitting { booth: opening, plan: Frozen.of(comparison.plan) }
-  options = ui.Options { uses_mouse: false }
-  (ending, received) = terminal.full_screen(
-    time_to_stop,
-    screen => with ScreenIo = screen.io(), Keyboard = Backlog.new(), ScreenIo = Watcher {} {
-      ui.run(edit state, options, (edit draft, edit provider) => with ui.View = edit provider {
-        served_from = copy draft.plan
-        view.show(
-          edit draft.booth,
-          taster => {
-            claim request.calls.size == 1 and request(path, taster, _) returned result
-
-            request(path, taster, edit draft.plan)
-          },
-          (card, cup) => {
-            claim submit.calls.size == 1 and submit(path, served_from, card, cup) returned result
-
-            submit(path, served_from, card, cup)
-          },
-        )
-      })
-    },
-  ) catch e {
+  var sitting = Sitting { booth: opening, plan: Frozen.of(comparison.plan) }
+  (ending, received) = terminal.full_screen(time_to_stop, screen => {
+    with ScreenIo = screen.io() { sitting.run(path) }
+  }) catch e {
     return io.report(1, "oddcup: can't use the terminal: {e}")
   }
 
