@@ -140,7 +140,7 @@ pub fn Booth.note_key(edit self, is_up_or_down: Bool) {
 
   // A tray that was held up on its way to the terminal has to wait for its quiet second too.
   was_too_soon =
-    Keyboard.timing() is :before_tray(last_key) and Clock.monotonic() - last_key < quiet_time
+    Keyboard.timing() is :stale(:tray(last_key)) and Clock.monotonic() - last_key < quiet_time
   if @stage is :between_trays(_, _) or was_too_soon { @hide_tray() }
 
   // The list's second may have run out since the last tick.

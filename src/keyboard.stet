@@ -10,9 +10,24 @@ import tasks
 // purpose.
 const gathering_time = 20ms
 
-// When the key that's being handled was pressed. `before_tray` means before the terminal had taken
-// the tray that's up, and has the time of the last such key.
-pub type Timing = in_time | during_save | before_tray(last_key: MonotonicTime)
+// When the key that's being handled was pressed.
+pub type Timing = in_time | stale(Delay)
+
+// What a stale key had to wait for: a save, or the terminal's taking the tray that's up now.
+// `last_key` is when the last such key came, or when the tray was sent, if none has.
+pub type Delay = save | tray(last_key: MonotonicTime)
+
+// A delay takes the backlog through these in order, and back to the first. A frame with no delay
+// before it goes from `caught_up` to `gathering(:in_time)`, and straight back.
+type Phase =
+  // Any keys in the backlog or the terminal were pressed in time.
+  | caught_up
+  // The terminal may have stale keys, which haven't been read yet.
+  | unread(Delay)
+  // Keys are being read into the backlog, as a frame is written or just after a save.
+  | gathering(Timing)
+  // Every stale key is in the backlog, or has been given to the screen.
+  | replaying(Delay)
 
 pub shared port Keyboard = Backlog {
   timing,
@@ -26,41 +41,43 @@ pub shared port Keyboard = Backlog {
   next,
 }
 
-pub type Backlog {
-  keys: List<u8> = [],
-  key_timing: Timing = :in_time,
-  is_gathering: Bool = false,
-  // Whether every stale key has been read from the terminal.
-  is_gathered: Bool = true,
-}
+pub type Backlog { keys: List<u8> = [], phase: Phase = :caught_up }
 
 pub fn Backlog.new() -> Backlog { Backlog {} }
 
-fn Backlog.timing(self) -> Timing { @key_timing }
+fn Backlog.timing(self) -> Timing {
+  match @phase {
+    :caught_up => :in_time
+    :unread(delay) | :replaying(delay) => :stale(delay)
+    :gathering(timing) => timing
+  }
+}
 
 // Whether there may be keys that the screen hasn't been given yet.
-fn Backlog.is_behind(self) -> Bool { @is_gathering or not @keys.is_empty() }
+fn Backlog.is_behind(self) -> Bool { @phase is :gathering(_) or not @keys.is_empty() }
 
 // Call this as a save begins.
-fn Backlog.note_save(edit self) { (@key_timing, @is_gathered) = (:during_save, false) }
+fn Backlog.note_save(edit self) { @note_delay(:save) }
 
 // Call this when the next frame will bring up a tray.
-fn Backlog.note_tray(edit self) {
-  (@key_timing, @is_gathered) = (:before_tray(Clock.monotonic()), false)
+fn Backlog.note_tray(edit self) { @note_delay(:tray(Clock.monotonic())) }
+
+fn Backlog.note_delay(edit self, delay: Delay) {
+  @phase = if @phase is :gathering(_) { :gathering(:stale(delay)) } else { :unread(delay) }
 }
 
 // A tray is always followed by a frame, but a save may change nothing on the screen.
-fn Backlog.needs_gathering(self) -> Bool { @key_timing is :during_save and not @is_gathered }
+fn Backlog.needs_gathering(self) -> Bool { @phase is :unread(:save) }
 
-fn Backlog.begin_gathering(edit self) { @is_gathering = true }
+fn Backlog.begin_gathering(edit self) { @phase = :gathering(@timing()) }
 
 fn Backlog.add(edit self, keys: [u8]) {
   @keys.extend(keys)
-  if @key_timing is :before_tray(_) { @key_timing = :before_tray(Clock.monotonic()) }
+  if @timing() is :stale(:tray(_)) { @note_delay(:tray(Clock.monotonic())) }
 }
 
 fn Backlog.end_gathering(edit self) {
-  (@is_gathering, @is_gathered) = (false, true)
+  @phase = if @timing() is :stale(delay) { :replaying(delay) } else { :caught_up }
 
   // With the gap between them lost, Esc and then Q or Ctrl-C would be read as one key with Alt, and
   // wouldn't close the screen. So that Esc is spelled out, as in kitty's keyboard protocol.
@@ -70,7 +87,7 @@ fn Backlog.end_gathering(edit self) {
 // term_ui asks for more keys only when it has handled all that it was given.
 fn Backlog.next(edit self, max_bytes: Size) -> List<u8>? {
   if @keys.is_empty() {
-    if @is_gathered { @key_timing = :in_time }
+    if @phase is :replaying(_) { @phase = :caught_up }
     return none
   }
 

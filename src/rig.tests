@@ -1,10 +1,11 @@
 // Runs the tasting screen with no terminal and no comparison, for the tests of what it shows and of
 // what its keys do.
+import screen_io { ScreenIo }
 import tasks
 import extra/term_ui as ui
 import extra/tui
 import ./booth { Booth, Outcome, Reply, tick_period }
-import ./keyboard { Keyboard }
+import ./keyboard { Watcher }
 import ./panel { Names }
 import ./screen_text { down }
 import ./trays { Card, Code, Cup, Receipt }
@@ -94,9 +95,21 @@ pub fn Rig.draw(edit self) -> tui.Frame {
   })
 
   // As in the program, the frame is written, and then the screen asks for more keys.
-  Keyboard.end_gathering()
-  _ = Keyboard.next(1)
+  with ScreenIo = IdleTerminal {}, ScreenIo = Watcher {} {
+    _ = (ScreenIo.draw(""), ScreenIo.read(1))
+  }
+
   frame
+}
+
+// Takes each frame at once. It has no keys, since those go straight to the Session.
+data IdleTerminal {}
+
+IdleTerminal is ScreenIo {
+  forward size, palette, is_full_screen, hold, release, write, wait_for_resize, suspend
+
+  fn draw(self, _text: Str) -> ScreenIo.draw { :done }
+  fn read(self, _max_bytes: Size) -> ScreenIo.read { :closed }
 }
 
 // Whether a taster could read the tray's number, and each of its codes with its letter.
