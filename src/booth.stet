@@ -1,6 +1,5 @@
 // What the tasting screen knows. It's given cards and a panel's names, and nothing else of a
 // comparison, so it has no tea or score to give away.
-import ./keyboard { Keyboard }
 import ./panel { Names, TasterName }
 import ./rota { Offer, Refusal }
 import ./trays { Card, Cup, Receipt }
@@ -31,10 +30,10 @@ fn Quiet.begin() -> Quiet {
   Quiet { since: now, last_tick: now }
 }
 
-// Returns none once the quiet time is up.
-fn Quiet.after_tick(self) -> Quiet? {
+// Returns none once the quiet time is up. `has_unread_keys` means that some may be on their way.
+fn Quiet.after_tick(self, has_unread_keys: Bool) -> Quiet? {
   now = Clock.monotonic()
-  since = if now - @last_tick > max_tick_gap or Keyboard.is_behind() { now } else { @since }
+  since = if now - @last_tick > max_tick_gap or has_unread_keys { now } else { @since }
   if now - since >= quiet_time { none } else { Quiet { since, last_tick: now } }
 }
 
@@ -75,6 +74,8 @@ pub fn Booth.select(edit self, place: Size) {
   if place != @selected { (@selected, @warning, @has_served) = (place, "", false) }
 }
 
+pub fn Booth.can_choose(self) -> Bool { @stage is :choosing and @list_wait is none }
+
 // Asks for a tray for the name that's picked out. `request` hands one out.
 pub fn Booth.choose(edit self, request: fn(TasterName) -> Reply) {
   claim before ask(taster, _) {
@@ -95,7 +96,7 @@ pub fn Booth.choose(edit self, request: fn(TasterName) -> Reply) {
     }
   }
 
-  if @stage is not :choosing or @list_wait is not none { return }
+  if not @can_choose() { return }
   taster = @names?.get(@selected) else panic("the list picks out one of its names")
   (@warning, @has_served) = ("", false)
   match ask(taster, request) {
@@ -106,10 +107,8 @@ pub fn Booth.choose(edit self, request: fn(TasterName) -> Reply) {
   }
 }
 
-fn ask(taster: TasterName, request: fn(TasterName) -> Reply) -> Reply {
-  Keyboard.note_save()
-  request(taster)
-}
+// Claims can't name a parameter's calls, so `request` is called through this.
+fn ask(taster: TasterName, request: fn(TasterName) -> Reply) -> Reply { request(taster) }
 
 table explanation(reason: Refusal) -> Str {
   :had_share    => "You have had your share of the trays."
@@ -131,22 +130,20 @@ pub fn Booth.go_back(edit self) {
 }
 
 // Call this for every key, before anything else is done with it.
-pub fn Booth.note_key(edit self, is_up_or_down: Bool) {
+pub fn Booth.note_key(edit self, is_up_or_down: Bool, has_unread_keys: Bool) {
   claim match old @stage {
     :between_trays(next, _) => is_waiting_for(@stage, next)
-    :tasting(card) => @stage == old @stage or is_waiting_for(@stage, card)
-    :choosing | :over => @stage == old @stage
+    else => @stage == old @stage
   }
 
-  // A tray that was held up on its way to the terminal has to wait for its quiet second too.
-  was_too_soon =
-    Keyboard.timing() is :stale(:tray(last_key)) and Clock.monotonic() - last_key < quiet_time
-  if @stage is :between_trays(_, _) or was_too_soon { @hide_tray() }
+  if @stage is :between_trays(next, _) { @stage = waiting_for(next) }
 
   // The list's second may have run out since the last tick.
-  is_list_waiting = @list_wait?.after_tick() is not none
+  is_list_waiting = @list_wait?.after_tick(has_unread_keys) is not none
   @list_wait = if is_list_waiting and not is_up_or_down { Quiet.begin() } else { none }
 }
+
+pub fn Booth.can_answer(self) -> Bool { @stage is :tasting(_) }
 
 // Handles a cup's key. `submit` records an answer.
 pub fn Booth.key_cup(edit self, cup: Cup, submit: fn(Card, Cup) -> Outcome) {
@@ -180,10 +177,7 @@ pub fn Booth.key_cup(edit self, cup: Cup, submit: fn(Card, Cup) -> Outcome) {
 }
 
 // Claims can't name a parameter's calls, so `submit` is called through this.
-fn send(card: Card, cup: Cup, submit: fn(Card, Cup) -> Outcome) -> Outcome {
-  Keyboard.note_save()
-  submit(card, cup)
-}
+fn send(card: Card, cup: Cup, submit: fn(Card, Cup) -> Outcome) -> Outcome { submit(card, cup) }
 
 spec fn is_waiting_for(stage: Stage, next: Card?) -> Bool {
   match stage {
@@ -251,19 +245,20 @@ pub fn Booth.hide_tray(edit self) {
 pub fn Booth.needs_ticks(self) -> Bool { @stage is :between_trays(_, _) or @list_wait is not none }
 
 // Brings up the next tray, or lets Enter choose a name, if the keys have been quiet for long
-// enough.
-pub fn Booth.tick(edit self) {
+// enough. Returns whether a tray has just come up.
+pub fn Booth.tick(edit self, has_unread_keys: Bool) -> Bool {
   claim match old @stage {
     :between_trays(next, _) => @stage == :tasting(next) or is_waiting_for(@stage, next)
     else => @stage == old @stage
   }
 
-  @list_wait = @list_wait?.after_tick()
-  :between_trays(next, quiet) = @stage else return
-  if quiet.after_tick() is some(longer) {
+  @list_wait = @list_wait?.after_tick(has_unread_keys)
+  :between_trays(next, quiet) = @stage else return false
+  if quiet.after_tick(has_unread_keys) is some(longer) {
     @stage = :between_trays(next, longer)
   } else {
     @stage = :tasting(next)
-    Keyboard.note_tray()
   }
+
+  @stage is :tasting(_)
 }

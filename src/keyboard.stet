@@ -1,4 +1,5 @@
 // Tells the screen whether a key was pressed in time to mean what it would mean now.
+// src/screen.stet explains what it does about that.
 //
 // term_ui reads no keys while the screen saves, or while the terminal's output is paused, and then
 // gives them to it as if they were new. So they're read here first, into a backlog, and count as

@@ -14,11 +14,11 @@ import ./keyboard { Backlog, Keyboard, Watcher }
 import ./outlook
 import ./panel { Allowance, Panel, TasterName, parse_names }
 import ./report
+import ./screen
 import ./sheet
 import ./spreadsheet
 import ./store
 import ./trays { Card, Cup, Lineup, TrayCount }
-import ./view
 
 // Find the Odd Cup runs a blind tasting of two teas.
 type Command =
@@ -210,7 +210,7 @@ fn Sitting.show(edit self, path: Path) {
   // One closure can't read the plan while the other may replace it, so answers use this copy. It's
   // the right plan, since a pass can answer only the tray that was up when it began.
   served_from = copy @plan
-  view.show(
+  screen.show(
     edit @booth,
     taster => {
       claim request.calls.size == 1 and request(path, taster, _) returned result
@@ -255,8 +255,8 @@ fn taste(path: Path) -> u8 {
   }
 
   var sitting = Sitting { booth: opening, plan: Frozen.of(comparison.plan) }
-  (ending, received) = terminal.full_screen(time_to_stop, screen => {
-    with ScreenIo = screen.io() { sitting.run(path) }
+  (ending, received) = terminal.full_screen(time_to_stop, display => {
+    with ScreenIo = display.io() { sitting.run(path) }
   }) catch e {
     return io.report(1, "oddcup: can't use the terminal: {e}")
   }

@@ -7,9 +7,9 @@ import extra/tui
 import ./booth { Booth, Outcome, Reply, tick_period }
 import ./keyboard { Watcher }
 import ./panel { Names }
+import ./screen { show }
 import ./screen_text { down }
 import ./trays { Card, Code, Cup, Receipt }
-import ./view { show }
 
 pub const first = Card { number: 1, codes: [472, 815, 203] }
 pub const second = Card { number: 2, codes: [650, 118, 934] }

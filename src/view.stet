@@ -1,9 +1,7 @@
-// The tasting screen and its keys.
+// Draws the tasting screen. Its keys are handled in src/screen.stet.
 import extra/term_ui as ui
-import extra/tui { Event, Style }
-import ./booth { Booth, Outcome, Reply, tick_period }
-import ./keyboard { Keyboard }
-import ./panel { TasterName }
+import extra/tui { Style }
+import ./booth { Booth }
 import ./trays { Card, Code, Cup }
 
 const strong = Style { bold: true }
@@ -24,35 +22,17 @@ const roomy_rows = 20
 const roomy_tray_rows = 15
 
 // The keys are letters, so that someone who types a cup's code doesn't choose another cup.
-table key_for(cup: Cup) -> Char {
+pub table key_for(cup: Cup) -> Char {
   :left   => 'L'
   :middle => 'M'
   :right  => 'R'
 }
 
-// `request` hands out a tray, and `submit` records an answer. They're the screen's only ways to the
-// comparison.
-pub fn show(edit booth: Booth, request: fn(TasterName) -> Reply, submit: fn(Card, Cup) -> Outcome)
-    uses ui.View, Clock.monotonic, Keyboard {
-  // The only card that's drawn is the one that a key would answer, and a pass answers at most once.
-  claim before tray(card, _, _) { (old booth).stage == :tasting(card) }
-  claim before Booth.key_cup(current, cup, _) {
-    (current.stage is not :tasting(_) or current.stage == (old booth).stage)
-      and last keyed_cup returned keyed
-      and keyed == cup
-  }
+// Whether the window had room for the screen, and the place of the name that's now picked out,
+// since the list widget handles the keys that move through it.
+pub data Drawn { has_room: Bool, selected: Size }
 
-  claim Booth.key_cup.calls.size <= 1
-
-  // No key answers a card unless it's drawn.
-  claim before Booth.key_cup(current, _, _) {
-    if current.stage is :tasting(card) { tray(card, _, _) called }
-  }
-
-  // A key that's known to be stale neither answers a tray nor takes one.
-  claim before Booth.key_cup(_, _, _) { last Keyboard.timing returned :in_time }
-  claim before Booth.choose(_, _) { last Keyboard.timing returned :in_time }
-
+pub fn draw(booth: Booth) -> Drawn uses ui.View {
   var has_room = false, selected = booth.selected
   ui.with_size((columns, rows) => {
     has_room = columns >= min_columns and rows >= min_rows
@@ -64,52 +44,7 @@ pub fn show(edit booth: Booth, request: fn(TasterName) -> Reply, submit: fn(Card
     }
   })
 
-  booth.select(selected)
-  pressed = any_key()
-  if pressed is some(event) { booth.note_key(event is :key(:up | :down, :plain)) }
-
-  // Keys are listened for even while they're stale, as the view doesn't run again when that ends.
-  is_in_time = Keyboard.timing() is :in_time
-
-  // After Ctrl-Z, the library hands the terminal back to the shell.
-  if pressed is some(:key(:char('z'), :ctrl)) or not has_room {
-    booth.hide_tray()
-  } else if keyed_cup() is some(cup) {
-    if is_in_time { booth.key_cup(cup, submit) }
-  } else if booth.stage is :choosing and ui.is_pressed(:enter) {
-    if is_in_time { booth.choose(request) }
-  } else if booth.can_go_back() and ui.is_pressed(:escape) {
-    booth.go_back()
-  }
-
-  if booth.needs_ticks() and ui.every("quiet", tick_period) { booth.tick() }
-  if ui.is_pressed(:char('q')) or ui.is_pressed(:char('Q')) { ui.quit() }
-}
-
-// Returns each key or paste, and leaves it to be handled in a later pass.
-fn any_key() -> Event? {
-  var seen: Event? = none
-  ui.intercept_keys(event => {
-    seen = event
-    false
-  })
-
-  // A key that the library has no name for, such as the keypad's 5, is only offered here.
-  ui.on_event(event => {
-    if event is :unknown(_) { seen = event }
-    false
-  })
-
-  seen
-}
-
-fn keyed_cup() -> Cup? {
-  for cup in Cup.all {
-    key = key_for(cup)
-    if ui.is_pressed(:char(key)) or ui.is_pressed(:char(key.lower_ascii())) { return cup }
-  }
-
-  none
+  Drawn { has_room, selected }
 }
 
 fn page(booth: Booth, edit selected: Size, is_roomy: Bool, rows: Int) {

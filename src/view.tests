@@ -1,6 +1,7 @@
 import system { FsError }
 import extra/tui
-import ./keyboard { Backlog }
+import ./booth { Outcome, Reply, tick_period }
+import ./keyboard { Backlog, Keyboard }
 import ./panel { Names }
 import ./rig {
   Rig, counted, first, held, letter_for, not_counted, second, shows_whole, trio, with_long_codes,
