@@ -1,19 +1,9 @@
 // What the tasting screen knows. It's given cards and a panel's names, and nothing else of a
 // comparison, so it has no tea or score to give away.
 import ./panel { Names, TasterName }
+import ./quiet { Quiet }
 import ./rota { Offer, Refusal }
 import ./trays { Card, Cup, Receipt }
-
-// The next tray waits until all keys have been left alone this long, so that a word, or a key
-// that's held or pressed twice, can't answer or take a tray that nobody meant to. It's longer than
-// a keyboard's usual delay before it repeats.
-pub const quiet_time = 1s
-
-// How often the screen looks to see whether that time is up.
-pub const tick_period = 100ms
-
-// A longer gap between ticks means that the program stood still, and may have keys yet to read.
-const max_tick_gap = 300ms
 
 // What became of an answer. A save that fails at its last step leaves the answer in the file, where
 // it counts.
@@ -22,66 +12,73 @@ pub type Outcome = recorded(Receipt) | file_changed | save_failed(reason: Text)
 // What came of choosing a name.
 pub type Reply = offered(Offer) | save_failed(reason: Text)
 
-// A stretch of time in which the program has been reading keys, and has had none.
-pub type Quiet { since: MonotonicTime, last_tick: MonotonicTime }
+// A tray comes up, and can be answered, once its `quiet` has passed.
+pub data Tray { card: Card, quiet: Quiet }
 
-fn Quiet.begin() -> Quiet {
-  now = Clock.monotonic()
-  Quiet { since: now, last_tick: now }
-}
+// A panel's list of names, and the place of the one that's picked out. Enter chooses that name once
+// `quiet` has passed.
+pub data Roll { names: Names, selected: Size = 0, quiet: Quiet } where selected < names.size
 
-// Returns none once the quiet time is up. `has_unread_keys` means that some may be on their way.
-fn Quiet.after_tick(self, has_unread_keys: Bool) -> Quiet? {
-  now = Clock.monotonic()
-  since = if now - @last_tick > max_tick_gap or has_unread_keys { now } else { @since }
-  if now - since >= quiet_time { none } else { Quiet { since, last_tick: now } }
-}
-
-// Only a panel's screen is ever `choosing`, which is its list of names.
-pub type Stage = choosing | tasting(Card) | between_trays(next: Card, Quiet) | over
+// A panel's tray keeps the list that it was taken from, to go back to.
+pub type Stage = choosing(Roll) | serving(Tray, taken_from: Roll?) | over
 
 pub type Booth {
   pub readonly stage: Stage,
   pub readonly warning: Text = "",
-  // Whether the last tray to leave the screen was finished with, so that there's someone to thank.
-  pub readonly has_served: Bool = false,
-  // The panel, if there is one, and the place in it of the name that's picked out.
-  pub readonly names: Names? = none,
-  pub readonly selected: Size = 0,
-  // While there's one of these, Enter chooses no name. It begins as a panel's screen opens and at
-  // each answer, even one whose save fails, since that may be in the file and Esc may follow it.
-  pub readonly list_wait: Quiet? = none,
+  // Whether someone has just finished with a tray, and is thanked until the next comes up.
+  pub readonly has_someone_to_thank: Bool = false,
 }
 
 // The first tray waits like any other, since what was typed before the screen opened is still to be
 // read.
 pub fn Booth.new(waiting: Card?) -> Booth {
-  claim is_waiting_for(result.stage, waiting) and result.names is none
+  claim is_waiting_for(result.stage, waiting) and roll_of(result.stage) is none
 
   Booth { stage: waiting_for(waiting) }
 }
 
 pub fn Booth.for_panel(names: Names) -> Booth {
-  claim result.stage is :choosing and result.names == names and result.list_wait is not none
+  claim result.stage is :choosing(roll) and roll.names == names and roll.quiet is not :passed
 
-  Booth { stage: :choosing, names, list_wait: Quiet.begin() }
+  Booth { stage: :choosing(Roll { names, quiet: Quiet.begin() }) }
 }
+
+fn waiting_for(next: Card?, taken_from: Roll? = none) -> Stage {
+  card = next else return :over
+  :serving(Tray { card, quiet: Quiet.begin() }, taken_from)
+}
+
+// The list of names, whether it's on the screen or behind a tray.
+fn Stage.roll(self) -> edit Roll? {
+  match edit self {
+    :choosing(roll) | :serving(_, some(roll)) => roll
+    :serving(_, none) | :over => none
+  }
+}
+
+// Choosing a name.
 
 // Picks out a name on the list. What was said to the last taster isn't meant for this one.
 pub fn Booth.select(edit self, place: Size) {
-  claim @stage == old @stage and @selected == place
+  claim match old @stage {
+    :choosing(roll) => @stage == :choosing(Roll { ..roll, selected: place })
+    else => @stage == old @stage
+  }
 
-  if place != @selected { (@selected, @warning, @has_served) = (place, "", false) }
+  if edit @stage is :choosing(roll) and place != roll.selected {
+    roll.selected = place
+    (@warning, @has_someone_to_thank) = ("", false)
+  }
 }
 
-pub fn Booth.can_choose(self) -> Bool { @stage is :choosing and @list_wait is none }
+pub fn Booth.can_choose(self) -> Bool { @stage is :choosing(roll) and roll.quiet is :passed }
 
 // Asks for a tray for the name that's picked out. `request` hands one out.
 pub fn Booth.choose(edit self, request: fn(TasterName) -> Reply) {
   claim before ask(taster, _) {
-    old @stage is :choosing
-      and old @list_wait is none
-      and (old @names)?.get(old @selected) == taster
+    old @stage is :choosing(roll)
+      and roll.quiet is :passed
+      and roll.names.get(roll.selected) == taster
   }
 
   claim ask.calls.size <= 1
@@ -90,17 +87,18 @@ pub fn Booth.choose(edit self, request: fn(TasterName) -> Reply) {
   // The only tray that can come up is the one that was handed out, after the quiet time.
   claim every ask returned reply {
     match reply {
-      :offered(:tray(card)) => is_waiting_for(@stage, card)
+      :offered(:tray(card)) =>
+        is_waiting_for(@stage, card) and roll_of(@stage) == roll_of(old @stage)
       :offered(:over) => @stage is :over
-      :offered(:refused(_)) | :save_failed(_) => @stage is :choosing and not @warning.is_empty()
+      :offered(:refused(_)) | :save_failed(_) => @stage == old @stage and not @warning.is_empty()
     }
   }
 
-  if not @can_choose() { return }
-  taster = @names?.get(@selected) else panic("the list picks out one of its names")
-  (@warning, @has_served) = ("", false)
-  match ask(taster, request) {
-    :offered(:tray(card)) => @stage = waiting_for(card)
+  :choosing(roll) = @stage else return
+  if roll.quiet is not :passed { return }
+  (@warning, @has_someone_to_thank) = ("", false)
+  match ask(roll.names[roll.selected], request) {
+    :offered(:tray(card)) => @stage = waiting_for(card, roll)
     :offered(:over) => @stage = :over
     :offered(:refused(reason)) => @warning = explanation(reason)
     :save_failed(reason) => @warning = "Can't take a tray: {reason}. Fetch the organizer."
@@ -117,39 +115,26 @@ table explanation(reason: Refusal) -> Str {
 }
 
 // Whether there's a tray on the screen, or coming up, that can be left for a list of names.
-pub fn Booth.can_go_back(self) -> Bool {
-  @names is not none and @stage is :tasting(_) | :between_trays(_, _)
-}
+pub fn Booth.can_go_back(self) -> Bool { @stage is :serving(_, some(_)) }
 
 // Returns to the list. Nothing is saved, so the tray stays held.
 pub fn Booth.go_back(edit self) {
-  require @can_go_back()
-  claim @stage is :choosing
+  claim if (old self).can_go_back() { @stage is :choosing(roll) and roll_of(old @stage) == roll }
 
-  (@stage, @warning) = (:choosing, "")
+  if @stage is :serving(_, some(roll)) { (@stage, @warning) = (:choosing(roll), "") }
 }
 
-// Call this for every key, before anything else is done with it.
-pub fn Booth.note_key(edit self, is_up_or_down: Bool, has_unread_keys: Bool) {
-  claim match old @stage {
-    :between_trays(next, _) => is_waiting_for(@stage, next)
-    else => @stage == old @stage
-  }
+// Answering a tray.
 
-  if @stage is :between_trays(next, _) { @stage = waiting_for(next) }
-
-  // The list's second may have run out since the last tick.
-  is_list_waiting = @list_wait?.after_tick(has_unread_keys) is not none
-  @list_wait = if is_list_waiting and not is_up_or_down { Quiet.begin() } else { none }
-}
-
-pub fn Booth.can_answer(self) -> Bool { @stage is :tasting(_) }
+pub fn Booth.can_answer(self) -> Bool { @stage is :serving(tray, _) and tray.quiet is :passed }
 
 // Handles a cup's key. `submit` records an answer.
 pub fn Booth.key_cup(edit self, cup: Cup, submit: fn(Card, Cup) -> Outcome) {
-  // The card that's being tasted is submitted, once. At any other stage, nothing is.
-  claim before send(card, keyed, _) { old @stage == :tasting(card) and keyed == cup }
-  claim send.calls.size == Int(old @stage is :tasting(_))
+  spec has_panel = roll_of(old @stage) is not none
+
+  // The card that's up is submitted, once. If there's none, nothing is.
+  claim before send(card, keyed, _) { card_up(old @stage) == card and keyed == cup }
+  claim send.calls.size == Int(card_up(old @stage) is not none)
 
   // A save that fails, or finds that the file has changed, keeps its tray. Any other outcome leaves
   // it for the one that's waiting now, or with a panel, for the list. A key that comes after the
@@ -157,108 +142,145 @@ pub fn Booth.key_cup(edit self, cup: Cup, submit: fn(Card, Cup) -> Outcome) {
   claim every send returned outcome {
     match outcome {
       :recorded(Receipt { was_counted: true, next }) => @warning.is_empty()
-        and if @names is none { is_waiting_for(@stage, next) } else { @stage is :choosing }
+        and if has_panel { @stage is :choosing(_) } else { is_waiting_for(@stage, next) }
       :recorded(Receipt { was_counted: false, next }) => not @warning.is_empty()
-        and if @names is none or next is none {
-          is_waiting_for(@stage, next)
+        and if has_panel and next is not none {
+          @stage is :choosing(_) and not @has_someone_to_thank
         } else {
-          @stage is :choosing and not @has_served
+          is_waiting_for(@stage, next)
         }
-      :file_changed | :save_failed(_) => @stage == old @stage and not @warning.is_empty()
+      :file_changed | :save_failed(_) =>
+        card_up(@stage) == card_up(old @stage) and not @warning.is_empty()
     }
   }
 
-  claim if old @stage is not :tasting(_) { @stage == old @stage }
-  claim if send called and @names is not none { @list_wait is not none }
+  claim if not send called { @stage == old @stage }
 
-  :tasting(card) = @stage else return
-  @receive(send(card, cup, submit))
-  if @names is not none { @list_wait = Quiet.begin() }
-}
-
-// Claims can't name a parameter's calls, so `submit` is called through this.
-fn send(card: Card, cup: Cup, submit: fn(Card, Cup) -> Outcome) -> Outcome { submit(card, cup) }
-
-spec fn is_waiting_for(stage: Stage, next: Card?) -> Bool {
-  match stage {
-    :choosing | :tasting(_) => false
-    :between_trays(card, _) => next == card
-    :over => next is none
+  // Until the closing screen, a panel keeps its list, where Enter has to wait again.
+  claim if send called and has_panel and @stage is not :over {
+    roll_of(@stage) is some(roll) and roll.quiet is not :passed
   }
-}
 
-fn Booth.receive(edit self, outcome: Outcome) {
-  match outcome {
-    :recorded(Receipt { was_counted: true, .. }) if @names is not none =>
-      (@stage, @warning, @has_served) = (:choosing, "", true)
-    :recorded(Receipt { was_counted: true, next }) => {
-      @warning = ""
-      @move_on(next)
-    }
-    :recorded(Receipt { next: some(_), .. }) if @names is not none => {
-      @warning = "That key wasn't counted: the tray had been answered or released."
-      (@stage, @has_served) = (:choosing, false)
-    }
-    :recorded(_) if @names is not none => {
-      @warning = "The tasting had ended, so that key wasn't counted."
-      @stage = :over
-    }
-    :recorded(Receipt { next, .. }) => {
-      @warning = "The last tray had been answered already, so that key wasn't counted."
-      @move_on(next)
+  :serving(Tray { card, quiet: :passed }, _) = @stage else return
+  match send(card, cup, submit) {
+    :recorded(receipt) => match @stage.roll() {
+      some(roll) => @return_to(roll, receipt)
+      none => @serve_next(receipt)
     }
     :file_changed => @warning = "Not counted: the file has changed. Fetch the organizer."
     :save_failed(reason) =>
       @warning = "May not be saved: {reason}. Fetch the organizer, then key it again."
   }
+
+  // The list waits even after a failed save, since that may be in the file, and Esc may follow it.
+  @stage.roll()?.wait_again()
 }
 
-fn Booth.move_on(edit self, next: Card?) {
-  @has_served = true
-  @stage = waiting_for(next)
+// Claims can't name a parameter's calls, so `submit` is called through this.
+fn send(card: Card, cup: Cup, submit: fn(Card, Cup) -> Outcome) -> Outcome { submit(card, cup) }
+
+fn Booth.serve_next(edit self, receipt: Receipt) {
+  (@stage, @has_someone_to_thank) = (waiting_for(receipt.next), true)
+  @warning = if receipt.was_counted {
+    ""
+  } else {
+    "The last tray had been answered already, so that key wasn't counted."
+  }
 }
 
-// The time is read here, after any save, so that a slow disk can't use up the quiet time.
-fn waiting_for(next: Card?) -> Stage {
-  card = next else return :over
-  :between_trays(card, Quiet.begin())
+fn Booth.return_to(edit self, roll: Roll, receipt: Receipt) {
+  @has_someone_to_thank = receipt.was_counted
+  (@stage, @warning) = if receipt.was_counted {
+    (:choosing(roll), "")
+  } else if receipt.next is none {
+    (:over, "The tasting had ended, so that key wasn't counted.")
+  } else {
+    (:choosing(roll), "That key wasn't counted: the tray had been answered or released.")
+  }
 }
+
+fn Roll.wait_again(edit self) { @quiet = Quiet.begin() }
+
+// Waiting for the quiet second.
 
 // Call this when a tray couldn't be seen. It has to come up again before a key can answer it.
 pub fn Booth.hide_tray(edit self) {
   claim match old @stage {
-    :tasting(card) => is_waiting_for(@stage, card) and not @has_served
-    :between_trays(next, _) => is_waiting_for(@stage, next)
-    :choosing | :over => @stage == old @stage
+    :serving(tray, roll) => is_waiting_for(@stage, tray.card) and roll_of(@stage) == roll
+    :choosing(_) | :over => @stage == old @stage
   }
 
-  match @stage {
-    :tasting(card) => {
-      @has_served = false
-      @stage = waiting_for(card)
-    }
-    :between_trays(next, _) => @stage = waiting_for(next)
-    :choosing | :over => {}
-  }
+  claim if card_up(old @stage) is not none { not @has_someone_to_thank }
+
+  if @can_answer() { @has_someone_to_thank = false }
+  if edit @stage is :serving(tray, _) { tray.quiet = Quiet.begin() }
 }
 
-pub fn Booth.needs_ticks(self) -> Bool { @stage is :between_trays(_, _) or @list_wait is not none }
+// Call this for every key, before anything else is done with it.
+pub fn Booth.note_key(edit self, is_up_or_down: Bool, has_unread_keys: Bool) {
+  claim is_same_step(@stage, old @stage) and card_up(@stage) == card_up(old @stage)
+
+  // The list's second may have run out since the last tick. A tray's lasts until it comes up.
+  if edit @stage.roll() is some(roll) {
+    if is_up_or_down { roll.quiet = :passed } else { roll.quiet.tick(has_unread_keys) }
+  }
+
+  @edit_waits((edit quiet) => quiet.restart())
+}
 
 // Brings up the next tray, or lets Enter choose a name, if the keys have been quiet for long
 // enough. Returns whether a tray has just come up.
 pub fn Booth.tick(edit self, has_unread_keys: Bool) -> Bool {
-  claim match old @stage {
-    :between_trays(next, _) => @stage == :tasting(next) or is_waiting_for(@stage, next)
-    else => @stage == old @stage
-  }
+  claim is_same_step(@stage, old @stage)
+  claim if card_up(old @stage) is some(card) { card_up(@stage) == card }
+  claim result == (card_up(old @stage) is none and card_up(@stage) is not none)
 
-  @list_wait = @list_wait?.after_tick(has_unread_keys)
-  :between_trays(next, quiet) = @stage else return false
-  if quiet.after_tick(has_unread_keys) is some(longer) {
-    @stage = :between_trays(next, longer)
-  } else {
-    @stage = :tasting(next)
-  }
+  was_up = @can_answer()
+  @edit_waits((edit quiet) => quiet.tick(has_unread_keys))
+  @can_answer() and not was_up
+}
 
-  @stage is :tasting(_)
+pub fn Booth.needs_ticks(self) -> Bool {
+  (@stage is :serving(tray, _) and tray.quiet is not :passed)
+    or (@stage.roll() is some(roll) and roll.quiet is not :passed)
+}
+
+// A tray and its list each have a wait, since a small window prolongs only the tray's, and Up or
+// Down ends only the list's.
+fn Booth.edit_waits(edit self, change: fn(edit Quiet)) {
+  if edit @stage is :serving(tray, _) { change(edit tray.quiet) }
+  if edit @stage.roll() is some(roll) { change(edit roll.quiet) }
+}
+
+// The terms of the claims, which are kept apart from the code that they check.
+
+pub spec fn card_up(stage: Stage) -> Card? {
+  if stage is :serving(Tray { card, quiet: :passed }, _) { card } else { none }
+}
+
+spec fn is_waiting_for(stage: Stage, next: Card?) -> Bool {
+  match stage {
+    :choosing(_) => false
+    :serving(tray, _) => next == tray.card and tray.quiet is not :passed
+    :over => next is none
+  }
+}
+
+spec fn roll_of(stage: Stage) -> Roll? {
+  match stage {
+    :choosing(roll) => roll
+    :serving(_, taken_from) => taken_from
+    :over => none
+  }
+}
+
+// Whether two stages differ in nothing but their waits.
+spec fn is_same_step(now: Stage, was: Stage) -> Bool {
+  roll_of(now)?.names == roll_of(was)?.names
+    and roll_of(now)?.selected == roll_of(was)?.selected
+    and match was {
+      :choosing(_) => now is :choosing(_)
+      :serving(before, _) => now is :serving(tray, _) and tray.card == before.card
+      :over => now is :over
+    }
 }

@@ -4,9 +4,10 @@ import screen_io { ScreenIo }
 import tasks
 import extra/term_ui as ui
 import extra/tui
-import ./booth { Booth, Outcome, Reply, tick_period }
+import ./booth { Booth, Outcome, Reply }
 import ./keyboard { Watcher }
 import ./panel { Names }
+import ./quiet { tick_period }
 import ./screen { show }
 import ./screen_text { down }
 import ./trays { Card, Code, Cup, Receipt }

@@ -4,8 +4,8 @@
 // two ways to be too early, and this is the only module that knows of both.
 //
 // 1. A key can follow another too closely, as in a word, or when it's held. So a tray, and Enter on
-//    the list, wait for a second with no keys. The Booth keeps that wait, and is told of each key
-//    and each tick. The second doesn't pass while the Keyboard has keys yet to hand over.
+//    the list, wait for a second with no keys. The Booth keeps a Quiet for each, and is told of
+//    every key and tick. The second doesn't pass while the Keyboard has keys yet to hand over.
 // 2. A key can be stale: pressed during a save, or before the terminal had taken the tray, and read
 //    only afterward. The Keyboard is told as each save begins and as each tray comes up, and says
 //    which keys are stale. Those neither answer a tray nor take one, but the rest, such as Q, work.
@@ -14,9 +14,10 @@
 // were read, so if a stale key turns out to be recent, the tray is put away to wait again.
 import extra/term_ui as ui
 import extra/tui { Event }
-import ./booth { Booth, Outcome, Reply, quiet_time, tick_period }
+import ./booth { Booth, Outcome, Reply, card_up }
 import ./keyboard { Keyboard }
 import ./panel { TasterName }
+import ./quiet { quiet_time, tick_period }
 import ./trays { Card, Cup }
 import ./view { key_for }
 
@@ -25,9 +26,9 @@ import ./view { key_for }
 pub fn show(edit booth: Booth, request: fn(TasterName) -> Reply, submit: fn(Card, Cup) -> Outcome)
     uses ui.View, Clock.monotonic, Keyboard {
   // The only card that's drawn is the one that a key would answer, and a pass answers at most once.
-  claim before view.tray(card, _, _) { (old booth).stage == :tasting(card) }
+  claim before view.tray(card, _, _) { card_up((old booth).stage) == card }
   claim before Booth.key_cup(current, cup, _) {
-    (current.stage is not :tasting(_) or current.stage == (old booth).stage)
+    (card_up(current.stage) is none or card_up(current.stage) == card_up((old booth).stage))
       and last keyed_cup returned keyed
       and keyed == cup
   }
@@ -36,7 +37,7 @@ pub fn show(edit booth: Booth, request: fn(TasterName) -> Reply, submit: fn(Card
 
   // No key answers a card unless it's drawn.
   claim before Booth.key_cup(current, _, _) {
-    if current.stage is :tasting(card) { view.tray(card, _, _) called }
+    if card_up(current.stage) is some(card) { view.tray(card, _, _) called }
   }
 
   // A key that's known to be stale neither answers a tray nor takes one.
@@ -44,7 +45,7 @@ pub fn show(edit booth: Booth, request: fn(TasterName) -> Reply, submit: fn(Card
   claim before Booth.choose(_, _) { last Keyboard.timing returned :in_time }
 
   drawn = view.draw(booth)
-  booth.select(drawn.selected)
+  if drawn.selected is some(place) { booth.select(place) }
   pressed = any_key()
   if pressed is some(event) { note_key(edit booth, event) }
 
@@ -79,7 +80,7 @@ fn act_on_key(
       Keyboard.note_save()
       booth.key_cup(cup, submit)
     }
-  } else if booth.stage is :choosing and ui.is_pressed(:enter) {
+  } else if booth.stage is :choosing(_) and ui.is_pressed(:enter) {
     if is_in_time and booth.can_choose() {
       Keyboard.note_save()
       booth.choose(request)

@@ -1,7 +1,7 @@
 // Draws the tasting screen. Its keys are handled in src/screen.stet.
 import extra/term_ui as ui
 import extra/tui { Style }
-import ./booth { Booth }
+import ./booth { Booth, Roll, Tray }
 import ./trays { Card, Code, Cup }
 
 const strong = Style { bold: true }
@@ -28,12 +28,12 @@ pub table key_for(cup: Cup) -> Char {
   :right  => 'R'
 }
 
-// Whether the window had room for the screen, and the place of the name that's now picked out,
-// since the list widget handles the keys that move through it.
-pub data Drawn { has_room: Bool, selected: Size }
+// Whether the window had room for the screen. If a list was drawn, this has the place of the name
+// that's now picked out, since the widget handles the keys that move through it.
+pub data Drawn { has_room: Bool, selected: Size? }
 
 pub fn draw(booth: Booth) -> Drawn uses ui.View {
-  var has_room = false, selected = booth.selected
+  var has_room = false, selected: Size? = none
   ui.with_size((columns, rows) => {
     has_room = columns >= min_columns and rows >= min_rows
     is_roomy = columns >= roomy_columns and rows >= roomy_rows
@@ -47,25 +47,33 @@ pub fn draw(booth: Booth) -> Drawn uses ui.View {
   Drawn { has_room, selected }
 }
 
-fn page(booth: Booth, edit selected: Size, is_roomy: Bool, rows: Int) {
+fn page(booth: Booth, edit selected: Size?, is_roomy: Bool, rows: Int) {
   if is_roomy {
     ui.label("Find the Odd Cup", style: Style { reverse: true }, align: :center)
   }
 
   ui.spacer()
   match booth.stage {
-    :choosing => roll(booth, edit selected, is_roomy)
-    :tasting(card) =>
+    :choosing(roll) => {
+      selected = list_of_names(roll, is_roomy)
+      if booth.has_someone_to_thank { thank_you() }
+    }
+    :serving(Tray { card, quiet: :passed }, _) =>
       tray(card, is_roomy, booth.warning.is_empty() or rows >= rows_for_question_and_warning)
-    :between_trays(_, _) if booth.has_served => thanks("The next tray is coming up.")
-    :between_trays(_, _) => ui.text("A tray is coming up.", align: :center)
+    :serving(_, _) if booth.has_someone_to_thank => thanks("The next tray is coming up.")
+    :serving(_, _) => ui.text("A tray is coming up.", align: :center)
     :over => thanks("This tasting is over. Please tell the organizer.")
   }
 
   ui.spacer()
   if not booth.warning.is_empty() {
     // Left to itself, the layout would take rows from the tray to fit a long warning.
-    kept = if booth.stage is :tasting(card) { rows_to_keep(card, is_roomy) } else { 0 }
+    kept = if booth.stage is :serving(Tray { card, quiet: :passed }, _) {
+      rows_to_keep(card, is_roomy)
+    } else {
+      0
+    }
+
     ui.column(height: :at_most(rows - kept), () => {
       ui.text(booth.warning, style: Style { color: :red, bold: true }, align: :center)
     })
@@ -82,15 +90,16 @@ fn rows_to_keep(card: Card, is_roomy: Bool) -> Size {
 
 fn heading_rows(card: Card) -> Size { 1 + Int(card.holder is not none) }
 
-fn roll(booth: Booth, edit selected: Size, is_roomy: Bool) {
-  names = booth.names else panic("only a panel's screen has a list")
+// Returns the place of the name that's picked out.
+fn list_of_names(roll: Roll, is_roomy: Bool) -> Size {
+  names = roll.names
   ui.label("Who is tasting?", style: strong, align: :center)
-  selected = ui.list("names", names.size, selected, height: :at_most(names.size), place => {
+  selected = ui.list("names", names.size, roll.selected, height: :at_most(names.size), place => {
     ui.label(names[place], align: :center)
   })
 
   if is_roomy { ui.label("Choose with Up, Down and Enter.", align: :center) }
-  if booth.has_served { thank_you() }
+  selected
 }
 
 fn thank_you() {

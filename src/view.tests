@@ -1,7 +1,7 @@
 // What the tasting screen shows, in windows of every size.
 import system { FsError }
-import ./booth { tick_period }
 import ./keyboard { Backlog, Keyboard }
+import ./quiet { tick_period }
 import ./rig { Rig, counted, first, held, letter_for, second, shows_whole, with_long_codes }
 import ./screen_text { as_one_line, file_has_changed }
 
