@@ -6,6 +6,7 @@ import ./trays { Card, Code, Cup }
 
 const strong = Style { bold: true }
 const faint = Style { dim: true }
+const china = Style { color: :cyan }
 
 // A tray's codes need this much room, with a warning below them. With less, no tray is served.
 const min_columns = 30
@@ -18,8 +19,21 @@ const rows_for_question_and_warning = 10
 const roomy_columns = 48
 const roomy_rows = 20
 
-// What the drawn cups take of that, with the title, the instructions, the question and the gaps.
-const roomy_tray_rows = 15
+// With the drawn cups, the window is wide enough for this to take one row.
+const question = "Which is odd? Press L, M or R. Guess if unsure."
+
+// Every cup is drawn alike, so that none draws the eye. Its code goes inside, and its letter below.
+const cup_picture: List<(Text, Style)> = [
+  ("     ( (     ", faint),
+  ("      ) )    ", faint),
+  ("  ┌───────┐  ", china),
+  ("  │       ├─╮", china),
+  ("  │       ├─╯", china),
+  ("  ╰───────╯  ", china),
+  (" ╰─────────╯ ", china),
+]
+
+const cup_rows = cup_picture.size + 1
 
 // The keys are letters, so that someone who types a cup's code doesn't choose another cup.
 pub table key_for(cup: Cup) -> Char {
@@ -52,14 +66,19 @@ fn page(booth: Booth, edit selected: Size?, is_roomy: Bool, rows: Int) {
     ui.label("Find the Odd Cup", style: Style { reverse: true }, align: :center)
   }
 
+  // Left to itself, the layout would take rows from a tray to fit a long warning.
+  var warning_rows = rows
   ui.spacer()
   match booth.stage {
     :choosing(roll) => {
       selected = list_of_names(roll, is_roomy)
       if booth.has_someone_to_thank { thank_you() }
     }
-    :serving(Tray { card, quiet: :passed }, _) =>
-      tray(card, is_roomy, booth.warning.is_empty() or rows >= rows_for_question_and_warning)
+    :serving(Tray { card, quiet: :passed }, _) => {
+      has_question = booth.warning.is_empty() or rows >= rows_for_question_and_warning
+      (title_rows, keys_rows) = (Int(is_roomy), 1)
+      warning_rows -= title_rows + tray(card, is_roomy, has_question) + keys_rows
+    }
     :serving(_, _) if booth.has_someone_to_thank => thanks("The next tray is coming up.")
     :serving(_, _) => ui.text("A tray is coming up.", align: :center)
     :over => thanks("This tasting is over. Please tell the organizer.")
@@ -67,14 +86,7 @@ fn page(booth: Booth, edit selected: Size?, is_roomy: Bool, rows: Int) {
 
   ui.spacer()
   if not booth.warning.is_empty() {
-    // Left to itself, the layout would take rows from the tray to fit a long warning.
-    kept = if booth.stage is :serving(Tray { card, quiet: :passed }, _) {
-      rows_to_keep(card, is_roomy)
-    } else {
-      0
-    }
-
-    ui.column(height: :at_most(rows - kept), () => {
+    ui.column(height: :at_most(warning_rows), () => {
       ui.text(booth.warning, style: Style { color: :red, bold: true }, align: :center)
     })
   }
@@ -82,13 +94,6 @@ fn page(booth: Booth, edit selected: Size?, is_roomy: Bool, rows: Int) {
   keys = if booth.can_go_back() { "Esc goes back, and Q closes" } else { "Q closes this screen" }
   ui.label(keys, style: faint, align: :center)
 }
-
-// The rows that a warning has to leave for this tray, and for the keys on the last row.
-fn rows_to_keep(card: Card, is_roomy: Bool) -> Size {
-  heading_rows(card) + (if is_roomy { roomy_tray_rows } else { Cup.all.size }) + 1
-}
-
-fn heading_rows(card: Card) -> Size { 1 + Int(card.holder is not none) }
 
 // Returns the place of the name that's picked out.
 fn list_of_names(roll: Roll, is_roomy: Bool) -> Size {
@@ -111,49 +116,67 @@ fn thanks(message: Str) {
   ui.text(message, align: :center)
 }
 
-fn tray(card: Card, is_roomy: Bool, has_question: Bool) {
-  ui.column(gap: Int(is_roomy), () => {
-    // The height is fixed so that a warning can't squeeze out the name.
-    ui.column(height: :fixed(heading_rows(card)), () => {
-      ui.label("Tray {card.number}", style: strong, align: :center)
-      if card.holder is some(name) { ui.label("for {name}", style: strong, align: :center) }
-    })
+// A tray is a stack of these. It's drawn and measured from the same list, so its height follows
+// from what's in it.
+type Block = lines(List<Text>, Style) | drawn_cups([Code; 3])
 
-    if is_roomy {
-      ui.text("Check the codes, and taste from left to right.\nTwo cups are alike.", align: :center)
-      drawn_cups(card)
-    } else {
-      for cup in Cup.all {
-        ui.label("{key_for(cup)}: cup {card.codes[Int(cup)]}", align: :center)
-      }
-    }
+fn Block.rows(self) -> Size {
+  match self {
+    :lines(lines, _) => lines.size
+    :drawn_cups(_) => cup_rows
+  }
+}
 
-    if has_question {
-      ui.text("Which is odd? Press L, M or R. Guess if unsure.", align: :center)
-    }
+fn Block.draw(self) {
+  ui.column(height: :fixed(@rows()), () => match self {
+    :lines(lines, style) => for line in lines { ui.label(line, style, align: :center) }
+    :drawn_cups(codes) => drawn_cups(codes)
   })
 }
 
-fn drawn_cups(card: Card) {
+// Returns the rows that a warning mustn't take. A small tray's question isn't among them.
+fn tray(card: Card, is_roomy: Bool, has_question: Bool) -> Size {
+  (blocks, gap) = if is_roomy { (roomy_tray(card), 1) } else { (small_tray(card), 0) }
+  ui.column(gap: gap, () => {
+    for block in blocks { block.draw() }
+    if has_question and not is_roomy { ui.text(question, align: :center) }
+  })
+
+  blocks.sum(block => block.rows()) + gap * (blocks.size - 1)
+}
+
+fn roomy_tray(card: Card) -> List<Block> {
+  [
+    heading(card),
+    :lines(["Check the codes, and taste from left to right.", "Two cups are alike."], Style {}),
+    :drawn_cups(card.codes),
+    :lines([question], Style {}),
+  ]
+}
+
+fn small_tray(card: Card) -> List<Block> {
+  cups = Cup.all.map(cup => "{key_for(cup)}: cup {card.codes[Int(cup)]}")
+  [heading(card), :lines(cups, Style {})]
+}
+
+fn heading(card: Card) -> Block {
+  var lines: List<Text> = ["Tray {card.number}"]
+  if card.holder is some(name) { lines.push("for {name}") }
+  :lines(lines, strong)
+}
+
+fn drawn_cups(codes: [Code; 3]) {
   ui.row(gap: 2, () => {
     ui.spacer()
-    for cup in Cup.all { drawn_cup(cup, card.codes[Int(cup)]) }
+    for cup in Cup.all { drawn_cup(cup, codes[Int(cup)]) }
     ui.spacer()
   })
 }
 
-// Every cup is drawn alike, so that none draws the eye.
 fn drawn_cup(cup: Cup, code: Code) {
-  china = Style { color: :cyan }
-  ui.canvas(width: :fixed(13), height: :fixed(8), (edit frame) => {
-    frame.put(0, 0, "     ( (     ", faint)
-    frame.put(0, 1, "      ) )    ", faint)
-    frame.put(0, 2, "  ┌───────┐  ", china)
-    frame.put(0, 3, "  │       ├─╮", china)
-    frame.put(0, 4, "  │       ├─╯", china)
-    frame.put(0, 5, "  ╰───────╯  ", china)
-    frame.put(0, 6, " ╰─────────╯ ", china)
+  ui.canvas(width: :fixed(13), height: :fixed(cup_rows), (edit frame) => {
+    for row, (line, style) in cup_picture { frame.put(0, row, line, style) }
     frame.put(5, 3, "{code}", strong)
-    frame.put(5, 7, " {key_for(cup)} ", Style { reverse: true, bold: true })
+    frame.put(5, cup_picture.size, " {key_for(cup)} ", Style { reverse: true, bold: true })
   })
 }
