@@ -18,7 +18,6 @@ None.
 
 ## Other rules
 Preparing and ending:
-- There's no way to skip a tray, so a taster who can't tell has to guess.
 - `new` never replaces a file, and a comparison that has run out of trays can't be extended.
 - `new` compares the two teas' names ignoring case and spaces at the ends. To compare a tea with itself, as a control, give it two names. The other commands accept a file that has one name for both.
 - Codes have three digits for up to 300 trays, and four above that. So that each cup has its own, a comparison has at most 3,000 trays.
