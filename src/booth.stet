@@ -119,7 +119,7 @@ pub fn Booth.can_go_back(self) -> Bool { @stage is :serving(_, some(_)) }
 
 // Returns to the list. Nothing is saved, so the tray stays held.
 pub fn Booth.go_back(edit self) {
-  claim if (old self).can_go_back() { @stage is :choosing(roll) and roll_of(old @stage) == roll }
+  claim @stage == if old @stage is :serving(_, some(roll)) { :choosing(roll) } else { old @stage }
 
   if @stage is :serving(_, some(roll)) { (@stage, @warning) = (:choosing(roll), "") }
 }
