@@ -76,8 +76,9 @@ fn page(booth: Booth, edit selected: Size?, is_roomy: Bool, rows: Int) {
     }
     :serving(Tray { card, quiet: :passed }, _) => {
       has_question = booth.warning.is_empty() or rows >= rows_for_question_and_warning
+      tray_rows = tray(card, is_roomy, has_question)
       (title_rows, keys_rows) = (Int(is_roomy), 1)
-      warning_rows -= title_rows + tray(card, is_roomy, has_question) + keys_rows
+      warning_rows -= title_rows + tray_rows + keys_rows
     }
     :serving(_, _) if booth.has_someone_to_thank => thanks("The next tray is coming up.")
     :serving(_, _) => ui.text("A tray is coming up.", align: :center)
@@ -134,7 +135,8 @@ fn Block.draw(self) {
   })
 }
 
-// Returns the rows that a warning mustn't take. A small tray's question isn't among them.
+// Draws the tray, and returns the rows that a warning mustn't take. A small tray's question isn't
+// among them.
 fn tray(card: Card, is_roomy: Bool, has_question: Bool) -> Size {
   (blocks, gap) = if is_roomy { (roomy_tray(card), 1) } else { (small_tray(card), 0) }
   ui.column(gap: gap, () => {
